@@ -1,0 +1,21 @@
+# Notes
+
+## Open questions
+The brief leaves these open. Each has the answer that the program gives today.
+- **Does a full friend still eat?** Yes. The brief says that a puri passes only those who are
+  chewing, so a full friend with an empty mouth eats it, chews it and stays full.
+- **What is a nudge?** It sends one of the two puris on its way at once, before the turn's chewing
+  is done. It never skips an empty mouth, since that would break the first rule below.
+- **Do bowls move in a swap?** No. They stand on the cart, so a swap changes who gets what's in them.
+- **Who wins if one puri fills the last friend, and the other would then go round?** Uncle, since
+  everyone was full first. The other puri stays in its bowl.
+
+## Rules that must always hold
+1. A puri passes a friend exactly when that friend is chewing.
+2. Every puri that Uncle has served is in a bowl, in a friend or in Uncle.
+3. I win exactly when a puri gets all the way round, and Uncle wins exactly when everyone is full
+   first.
+4. Uncle serves two puris for each move of mine, and a mistyped line never costs me a move.
+5. Every starting ring can be won, whatever Uncle does.
+6. Nothing is hidden: the board shows all that decides the game, and there's no luck in it.
+7. Uncle really looks ahead: he never misses a win, or a way out, that's within his sight.
