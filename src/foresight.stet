@@ -1,0 +1,101 @@
+// Works out who can force a win. Uncle and the hints both rely on this.
+import ./ring { Ring }
+import ./turn { Move, Serving, Side, all_moves, all_servings, no_choice_is_left_out, play }
+
+// Whether a side can be sure to win within some turns, starting with Uncle about to serve.
+pub spec fn is_forced(side: Side, ring: Ring, turns: Int) -> Bool {
+  decreases (max(turns, 0), 0)
+
+  if turns <= 0 { return false }
+  match side {
+    :you => every serving: Serving { is_forced_after_serving(side, ring, serving, turns - 1) }
+    :uncle => any serving: Serving { is_forced_after_serving(side, ring, serving, turns - 1) }
+  }
+}
+
+// The same once he has served, counting the turns that come after this one.
+pub spec fn is_forced_after_serving(side: Side, ring: Ring, serving: Serving, later: Int) -> Bool {
+  decreases (max(later, 0), 2)
+
+  match side {
+    :you => any move: Move { is_forced_after_move(side, ring, serving, move, later) }
+    :uncle => every move: Move { is_forced_after_move(side, ring, serving, move, later) }
+  }
+}
+
+// And the same once you have moved.
+pub spec fn is_forced_after_move(
+  side: Side,
+  ring: Ring,
+  serving: Serving,
+  move: Move,
+  later: Int,
+) -> Bool {
+  decreases (max(later, 0), 1)
+
+  turn = play(ring, serving, move)
+  if turn.winner is some(winner) { winner == side } else { is_forced(side, turn.ring, later) }
+}
+
+data Question { side: Side, ring: Ring, turns: u8 }
+
+// Remembers its answers, since many orders of play lead to the same ring.
+pub type Foresight { answers: Map<Question, Bool> }
+  claim every asked, answer in @answers { answer == is_forced(asked.side, asked.ring, asked.turns) }
+
+pub fn Foresight.new() -> Foresight { Foresight { answers: Map() } }
+
+pub fn Foresight.wins(edit self, side: Side, ring: Ring, turns: u8) -> Bool {
+  claim result == is_forced(side, ring, turns)
+
+  if turns == 0 { return false }
+  question = Question { side, ring, turns }
+  if @answers.get(question) is some(known) { return known }
+
+  answer = @search_servings(side, ring, turns - 1)
+  @answers[question] = answer
+  answer
+}
+
+// Uncle needs just one serving that suits him, whether to win or to stop you.
+fn Foresight.search_servings(edit self, side: Side, ring: Ring, later: u8) -> Bool {
+  claim result == is_forced(side, ring, later + 1)
+
+  suits_uncle = side == :uncle
+  for serving in all_servings {
+    if @wins_after_serving(side, ring, serving, later) == suits_uncle { return suits_uncle }
+  }
+
+  not suits_uncle
+}
+
+pub fn Foresight.wins_after_serving(
+  edit self,
+  side: Side,
+  ring: Ring,
+  serving: Serving,
+  later: u8,
+) -> Bool {
+  claim result == is_forced_after_serving(side, ring, serving, later)
+
+  suits_you = side == :you
+  for move in all_moves {
+    if @wins_after_move(side, ring, serving, move, later) == suits_you { return suits_you }
+  }
+
+  not suits_you
+}
+
+pub fn Foresight.wins_after_move(
+  edit self,
+  side: Side,
+  ring: Ring,
+  serving: Serving,
+  move: Move,
+  later: u8,
+) -> Bool {
+  claim result == is_forced_after_move(side, ring, serving, move, later)
+
+  turn = play(ring, serving, move)
+  if turn.winner is some(winner) { winner == side } else { @wins(side, turn.ring, later) }
+}

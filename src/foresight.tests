@@ -1,0 +1,20 @@
+import ./helpers { ring_of }
+
+test "with every mouth busy, you win in one turn" {
+  var foresight = Foresight.new()
+  ring = ring_of([1, 1, 1, 1, 1])
+  expect foresight.wins(:you, ring, 1)
+  expect not foresight.wins(:you, ring, 0)
+  expect not foresight.wins(:uncle, ring, 3)
+}
+
+test "five empty mouths can't all be busy within two turns" {
+  var foresight = Foresight.new()
+  expect not foresight.wins(:you, ring_of([0, 0, 0, 0, 0]), 2)
+}
+
+test "Uncle fills the last hungry friend when no swap gets them away" {
+  var foresight = Foresight.new()
+  expect foresight.wins(:uncle, ring_of([0, 2, 2, 2, 0], [1, 0, 0, 0, 0]), 1)
+  expect not foresight.wins(:uncle, ring_of([0, 0, 0, 0, 0], [1, 0, 0, 0, 0]), 1)
+}
