@@ -99,3 +99,66 @@ pub fn Foresight.wins_after_move(
   turn = play(ring, serving, move)
   if turn.winner is some(winner) { winner == side } else { @wins(side, turn.ring, later) }
 }
+
+pub proof fn more_turns_never_hurt(
+  side: Side,
+  ring: Ring,
+  serving: Serving,
+  fewer: Int,
+  more: Int,
+) {
+  about is_forced_after_serving(side, ring, serving, fewer),
+    is_forced_after_serving(side, ring, serving, more)
+
+  require 0 <= fewer <= more
+
+  claim if is_forced_after_serving(side, ring, serving, fewer) {
+    is_forced_after_serving(side, ring, serving, more)
+  }
+
+  decreases fewer
+
+  if fewer > 0 {
+    prove every move: Move {
+      if is_forced_after_move(side, ring, serving, move, fewer) {
+        is_forced_after_move(side, ring, serving, move, more)
+      }
+    } by {
+      next = play(ring, serving, move).ring
+      prove every reply: Serving {
+        if is_forced_after_serving(side, next, reply, fewer - 1) {
+          is_forced_after_serving(side, next, reply, more - 1)
+        }
+      } by {
+        more_turns_never_hurt(side, next, reply, fewer - 1, more - 1)
+      }
+    }
+  }
+}
+
+pub proof fn only_one_side_wins(ring: Ring, serving: Serving, yours: Int, his: Int) {
+  about is_forced_after_serving(:you, ring, serving, yours),
+    is_forced_after_serving(:uncle, ring, serving, his)
+
+  require yours >= 0, his >= 0
+
+  claim not (is_forced_after_serving(:you, ring, serving, yours)
+    and is_forced_after_serving(:uncle, ring, serving, his))
+
+  decreases yours
+
+  if yours > 0 and his > 0 {
+    prove every move: Move {
+      not (is_forced_after_move(:you, ring, serving, move, yours)
+        and is_forced_after_move(:uncle, ring, serving, move, his))
+    } by {
+      next = play(ring, serving, move).ring
+      prove every reply: Serving {
+        not (is_forced_after_serving(:you, next, reply, yours - 1)
+          and is_forced_after_serving(:uncle, next, reply, his - 1))
+      } by {
+        only_one_side_wins(next, reply, yours - 1, his - 1)
+      }
+    }
+  }
+}

@@ -1,0 +1,49 @@
+import ./helpers { ring_of }
+import ./levels { Level }
+
+test "he fills the last hungry friend when he can" {
+  var foresight = Foresight.new()
+  ring = ring_of([0, 2, 2, 2, 0], [1, 0, 0, 0, 0])
+  chosen = plan(edit foresight, ring)
+  expect chosen.favorite == :uncle
+  expect all_moves.all(move => play(ring, chosen.serving, move).winner == :uncle)
+}
+
+test "he knows that each starting ring is yours to lose" {
+  var foresight = Foresight.new()
+  expect plan(edit foresight, each(Level.all).ring()).favorite == :you
+}
+
+// Follows every line of play. One may come back to a ring that it has been through, as when you
+// keep swapping the last hungry friend out of reach, but only if you could be winning instead.
+fn explore(
+  edit foresight: Foresight,
+  ring: Ring,
+  edit is_finished: Map<Ring, Bool>,
+  edit winners: Set<Side>,
+) {
+  if is_finished.get(ring) is some(finished) {
+    expect finished or foresight.wins(:you, ring, 10)
+    return
+  }
+
+  is_finished[ring] = false
+  serving = plan(edit foresight, ring).serving
+  for move in all_moves {
+    turn = play(ring, serving, move)
+    if turn.winner is some(winner) {
+      winners.add(winner)
+    } else {
+      explore(edit foresight, turn.ring, edit is_finished, edit winners)
+    }
+  }
+
+  is_finished[ring] = true
+}
+
+test "there are no stalemates, and either side can win each ring" {
+  set_time_limit(300s)
+  var foresight = Foresight.new(), is_finished = Map<Ring, Bool>(), winners = Set<Side>()
+  explore(edit foresight, each(Level.all).ring(), edit is_finished, edit winners)
+  expect winners.size == 2
+}
