@@ -1,0 +1,69 @@
+// Reads what the player types.
+import ./ring { Place, Ring, clockwise, place_count }
+import ./turn { Move, Serving }
+
+// What the player asked for. Whether a move is allowed is settled later.
+pub type Command = nudge(Place) | swap(Place, Place) | board | help | quit
+
+pub table Mistake | message: Str {
+  unknown_command | "Uncle didn't catch that. Try nudge 3, swap 1 2, or help."
+  nudge_which     | "Say which bowl, by its number or its friend's name, as in: nudge 3"
+  swap_which      | "Say which two friends, by number or by name, as in: swap 1 2"
+  empty_bowl      | "That bowl is empty. Nudge one that has a puri in it."
+  not_neighbors   | "Only two friends who stand next to each other can swap."
+}
+
+// A place is named by its number, or by the start of the name of the friend who stands there.
+fn find_place(word: Str, ring: Ring) -> Place? {
+  if word.to_int() is some(number) {
+    return if 1 <= number <= place_count { number - 1 } else { none }
+  }
+
+  try Place.of(try ring.friends.find_where(friend => friend.person.name.starts_with(word)))
+}
+
+pub fn parse(line: Str, ring: Ring) -> Command {
+  lowered = line.lower_ascii()
+  words = lowered.words().list()
+  match words {
+    ["nudge" | "n", bowl] => :nudge(find_place(bowl, ring) else fail Mistake.nudge_which)
+    ["nudge" | "n", ..] => fail Mistake.nudge_which
+    ["swap" | "s", one, other] => :swap(
+      find_place(one, ring) else fail Mistake.swap_which,
+      find_place(other, ring) else fail Mistake.swap_which,
+    )
+    ["swap" | "s", ..] => fail Mistake.swap_which
+    [] | ["board" | "b"] => :board
+    ["help" | "rules" | "?"] => :help
+    ["quit" | "q" | "exit"] => :quit
+    else => fail Mistake.unknown_command
+  }
+}
+
+pub fn nudge_from(bowl: Place, serving: Serving) -> Move {
+  claim succeeds == (bowl == serving.first or bowl == serving.second)
+  claim if succeeds { result is :nudge(puri) and serving.bowl_of(puri) == bowl }
+
+  if bowl == serving.first { return :nudge(:first) }
+  if bowl == serving.second { return :nudge(:second) }
+  fail Mistake.empty_bowl
+}
+
+pub fn swap_between(one: Place, other: Place) -> Move {
+  claim succeeds == ((one - other).abs() is 1 | 4)
+  claim if succeeds {
+    result is :swap(place) and [(one, other), (other, one)].has((place, (place + 1) % 5))
+  }
+
+  if clockwise(one, 1) == other { return :swap(one) }
+  if clockwise(other, 1) == one { return :swap(other) }
+  fail Mistake.not_neighbors
+}
+
+// What the player would type to make a move.
+pub fn spell(move: Move, serving: Serving) -> Text {
+  match move {
+    :nudge(puri) => "nudge {serving.bowl_of(puri) + 1}"
+    :swap(place) => "swap {place + 1} {clockwise(place, 1) + 1}"
+  }
+}

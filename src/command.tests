@@ -1,0 +1,38 @@
+import ./helpers { ring_of }
+import ./ring { Person }
+
+fn parsed(line: Str) -> Command { parse(line, ring_of([0; 5])) }
+
+test parsed {
+  "nudge 3"    => :nudge(2)
+  "  N   5 "   => :nudge(4)
+  "nudge Gita" => :nudge(3)
+  "swap 5 1"   => :swap(4, 0)
+  "s m FAR"    => :swap(1, 2)
+  ""           => :board
+  "?"          => :help
+  "Quit"       => :quit
+}
+
+test "a line that makes no sense is refused" {
+  expect parsed(each("eat", "quit now", "3", "पानी पूरी")) fails :unknown_command
+  expect parsed(
+    each("n", "n 0", "n 6", "n -9223372036854775808", "n zoya", "n 1 2")
+  ) fails :nudge_which
+  expect parsed(each("swap", "swap 1", "swap 1 6", "swap uncle 2", "s 1 2 3")) fails :swap_which
+}
+
+test "no two people share a first letter, so that is enough to name one" {
+  expect Set.of(Person.all.map(person => person.name[0])).size == Person.all.size
+}
+
+test "typing a move as it's spelled makes that move" (move: Move, serving: Serving) {
+  typed = match parsed(spell(move, serving)) {
+    :nudge(bowl) => nudge_from(bowl, serving)
+    :swap(one, other) => swap_between(one, other)
+    else => panic("a move was spelled")
+  }
+
+  is_same_bowl = move is :nudge(_) and serving.first == serving.second
+  expect typed == if is_same_bowl { :nudge(:first) } else { move }
+}
