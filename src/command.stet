@@ -11,6 +11,7 @@ pub table Mistake | message: Str {
   swap_which      | "Say which two friends, by number or by name, as in: swap 1 2"
   empty_bowl      | "That bowl is empty. Nudge one that has a puri in it."
   not_neighbors   | "Only two friends who stand next to each other can swap."
+  game_over       | "This game is over."
 }
 
 // A place is named by its number, or by the start of the name of the friend who stands there.

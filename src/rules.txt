@@ -1,0 +1,24 @@
+HOW TO PLAY
+Get one puri all the way round the ring and back to Uncle. He wins if he fills
+up all five of your friends first.
+
+Each turn:
+  1. Uncle puts two puris into the bowls.
+  2. You make one move: a nudge or a swap.
+  3. A turn's chewing goes by, so every "chewing for" count drops by 1.
+  4. The puris set off clockwise, each starting with the friend at its bowl.
+
+Anyone who is chewing waves a puri on. The first empty mouth eats it, even if
+its owner is full, and is then busy for as long as their "chews" number says.
+So feed the slow chewers, and get all five mouths busy at once.
+
+Your moves:
+  nudge 3    Send a puri from bowl 3 right now, before the chewing goes by.
+             It passes even a friend who is only chewing for 1.
+  swap 1 2   Two neighbors trade places. The bowls stay where they are.
+Names work as well as numbers, and so do first letters: swap meera dadi, n 3.
+
+Also:
+  board      See the ring again.
+  help       See these rules.
+  quit       Go home.

@@ -1,0 +1,91 @@
+// A visit to the cart. It takes the player's lines and returns the lines to print.
+import ./board
+import ./command { Command, Mistake }
+import ./foresight { Foresight }
+import ./game { Game }
+import ./levels { Level }
+import ./story
+import ./turn { Move, Serving }
+import ./uncle
+
+const rules: Str = embed "rules.txt"
+
+pub type Session { level: Level, game: Game, foresight: Foresight, pub readonly has_left: Bool }
+
+// Returns the session and its opening lines.
+pub fn start(level: Level) -> (Session, List<Text>) {
+  game = Game.new(level.ring())
+  var session = Session { level, game, foresight: Foresight.new(), has_left: false }
+  lines = session.begin(level)
+  (session, lines)
+}
+
+pub fn Session.respond(edit self, line: Str) -> List<Text> {
+  @obey(line) catch mistake { [mistake.message] }
+}
+
+fn Session.obey(edit self, line: Str) -> List<Text> {
+  // A line that's refused costs nothing.
+  claim if fails { identical(self, old self) }
+
+  match command.parse(line, @game.ring) {
+    :nudge(bowl) => @play(command.nudge_from(bowl, @serving()))
+    :swap(one, other) => @play(command.swap_between(one, other))
+    :board => @show()
+    :help => rules.lines().map(rule => Text(rule))
+    :quit => {
+      @has_left = true
+      ["Uncle waves his ladle. \"Come hungry tomorrow!\""]
+    }
+  }
+}
+
+fn Session.serving(self) -> Serving {
+  :your_go(serving) = @game.stage else fail Mistake.game_over
+  serving
+}
+
+fn Session.begin(edit self, level: Level) -> List<Text> {
+  @level = level
+  @game = Game.new(level.ring())
+  heading: List<Text> = [
+    "=== Ring {Int(level) + 1} of {Level.all.size}: {level.title} ===",
+    "It can be won in {level.par} moves, whatever Uncle does.",
+  ]
+  heading + @serve() + @show()
+}
+
+fn Session.serve(edit self) -> List<Text> {
+  plan = uncle.plan(edit @foresight, @game.ring)
+  @game.serve(plan.serving)
+  ["", story.tell_serving(plan.serving)]
+}
+
+fn Session.play(edit self, move: Move) -> List<Text> {
+  claim if fails { identical(self, old self) }
+
+  serving = @serving()
+  before = @game.ring
+  turn = @game.make_move(move)
+  var lines = story.tell_turn(before, serving, move, turn)
+  if turn.winner is none { lines += @serve() }
+  lines + @show()
+}
+
+fn Session.show(self) -> List<Text> {
+  blank: List<Text> = [""]
+  blank + board.draw(@game) + blank + @prompt()
+}
+
+fn Session.prompt(self) -> List<Text> {
+  match @game.stage {
+    :your_go(serving) => {
+      nudges = [serving.first, serving.second].map(bowl => "nudge {bowl + 1}")
+      choices = Set.of(nudges).keys().join(", ")
+      ["Move {@game.moves + 1}: {choices}, or swap two neighbors, as in swap 1 2."]
+    }
+    :over(:you, _) => ["YOU WIN, in {@game.moves} moves. Uncle has eaten!"]
+    :over(:uncle, _) => ["UNCLE WINS. Everyone is full, and he still hasn't eaten."]
+    :uncles_go => panic("Uncle serves before the board is shown")
+  }
+}
