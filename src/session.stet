@@ -2,20 +2,27 @@
 import ./board
 import ./command { Command, Mistake }
 import ./foresight { Foresight }
+import ./fuss
 import ./game { Game }
 import ./levels { Level }
 import ./story
-import ./turn { Move, Serving }
+import ./turn { Move, Serving, Side }
 import ./uncle
 
 const rules: Str = embed "rules.txt"
 
-pub type Session { level: Level, game: Game, foresight: Foresight, pub readonly has_left: Bool }
+pub type Session {
+  level: Level,
+  game: Game,
+  favorite: Side? = none,  // who Uncle thought would win, when he last served
+  foresight: Foresight,
+  pub readonly has_left: Bool = false,
+}
 
 // Returns the session and its opening lines.
 pub fn start(level: Level) -> (Session, List<Text>) {
   game = Game.new(level.ring())
-  var session = Session { level, game, foresight: Foresight.new(), has_left: false }
+  var session = Session { level, game, foresight: Foresight.new() }
   lines = session.begin(level)
   (session, lines)
 }
@@ -58,7 +65,9 @@ fn Session.begin(edit self, level: Level) -> List<Text> {
 fn Session.serve(edit self) -> List<Text> {
   plan = uncle.plan(edit @foresight, @game.ring)
   @game.serve(plan.serving)
-  ["", story.tell_serving(plan.serving)]
+  words = fuss.while_serving(@level, @game, plan, @favorite)
+  @favorite = plan.favorite
+  ["", story.tell_serving(plan.serving)] + words
 }
 
 fn Session.play(edit self, move: Move) -> List<Text> {
@@ -67,9 +76,14 @@ fn Session.play(edit self, move: Move) -> List<Text> {
   serving = @serving()
   before = @game.ring
   turn = @game.make_move(move)
-  var lines = story.tell_turn(before, serving, move, turn)
-  if turn.winner is none { lines += @serve() }
-  lines + @show()
+  told = story.tell_turn(before, serving, move, turn)
+  answer = if turn.winner is some(winner) {
+    [""] + fuss.at_the_end(@level, winner)
+  } else {
+    @serve()
+  }
+
+  told + answer + @show()
 }
 
 fn Session.show(self) -> List<Text> {
