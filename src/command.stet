@@ -3,7 +3,7 @@ import ./ring { Place, Ring, clockwise, place_count }
 import ./turn { Move, Serving }
 
 // What the player asked for. Whether a move is allowed is settled later.
-pub type Command = nudge(Place) | swap(Place, Place) | board | help | quit
+pub type Command = nudge(Place) | swap(Place, Place) | hint | peek | board | help | quit
 
 pub table Mistake | message: Str {
   unknown_command | "Uncle didn't catch that. Try nudge 3, swap 1 2, or help."
@@ -34,6 +34,8 @@ pub fn parse(line: Str, ring: Ring) -> Command {
       find_place(other, ring) else fail Mistake.swap_which,
     )
     ["swap" | "s", ..] => fail Mistake.swap_which
+    ["hint" | "h"] => :hint
+    ["peek" | "p"] => :peek
     [] | ["board" | "b"] => :board
     ["help" | "rules" | "?"] => :help
     ["quit" | "q" | "exit"] => :quit

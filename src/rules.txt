@@ -19,6 +19,8 @@ Your moves:
 Names work as well as numbers, and so do first letters: swap meera dadi, n 3.
 
 Also:
+  peek       See who would eat after each of your possible moves.
+  hint       Be told a winning move, if there still is one.
   board      See the ring again.
   help       See these rules.
   quit       Go home.

@@ -1,4 +1,5 @@
 // A visit to the cart. It takes the player's lines and returns the lines to print.
+import ./advice
 import ./board
 import ./command { Command, Mistake }
 import ./foresight { Foresight }
@@ -6,7 +7,7 @@ import ./fuss
 import ./game { Game }
 import ./levels { Level }
 import ./story
-import ./turn { Move, Serving, Side }
+import ./turn { Move, Serving, Side, all_moves }
 import ./uncle
 
 const rules: Str = embed "rules.txt"
@@ -38,6 +39,8 @@ fn Session.obey(edit self, line: Str) -> List<Text> {
   match command.parse(line, @game.ring) {
     :nudge(bowl) => @play(command.nudge_from(bowl, @serving()))
     :swap(one, other) => @play(command.swap_between(one, other))
+    :hint => [@hint()]
+    :peek => @peek()
     :board => @show()
     :help => rules.lines().map(rule => Text(rule))
     :quit => {
@@ -75,15 +78,40 @@ fn Session.play(edit self, move: Move) -> List<Text> {
 
   serving = @serving()
   before = @game.ring
-  turn = @game.make_move(move)
-  told = story.tell_turn(before, serving, move, turn)
-  answer = if turn.winner is some(winner) {
+  outcome = @game.make_move(move)
+  told = story.tell_turn(before, serving, move, outcome)
+  answer = if outcome.winner is some(winner) {
     [""] + fuss.at_the_end(@level, winner)
   } else {
     @serve()
   }
 
   told + answer + @show()
+}
+
+fn Session.hint(edit self) -> Text {
+  claim if fails { identical(self, old self) }
+
+  serving = @serving()
+  match advice.advise(edit @foresight, @game.ring, serving) {
+    :winning(move, 1) => "Psst: {command.spell(move, serving)}. Now!"
+    :winning(move, moves) =>
+      "Psst: {command.spell(move, serving)}. You can win in {moves} moves, counting that one."
+    :too_late => "Psst: he has you now, whatever you do."
+    :unclear => "Psst: there's no sure win in the next {advice.reach} moves."
+  }
+}
+
+// A line for each move, saying who would get the puris.
+fn Session.peek(self) -> List<Text> {
+  serving = @serving()
+  var lines = all_moves.map(move => {
+    outcome = story.summarize(turn.play(@game.ring, serving, move))
+    "  {command.spell(move, serving).pad_end(10)}{outcome}"
+  })
+
+  lines.dedup()  // Two puris in one bowl make the same nudge.
+  lines
 }
 
 fn Session.show(self) -> List<Text> {

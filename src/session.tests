@@ -15,3 +15,29 @@ test "careless play fills everyone up, and then no more moves are taken" {
   expect said.contains("UNCLE WINS")
   expect say(edit session, "swap 1 2") == Mistake.game_over.message
 }
+
+test "peek lists each different move once, and costs nothing" {
+  var (session, _) = start(:after_school)
+  before = session.game
+  expect session.respond("peek") == [
+    "  nudge 1   feeds Meera and Chintu: 3 of 5 mouths busy",
+    "  swap 1 2  feeds Meera and Chintu: 3 of 5 mouths busy",
+    "  swap 2 3  feeds Chintu and Meera: 3 of 5 mouths busy",
+    "  swap 3 4  feeds Chintu and Meera: 3 of 5 mouths busy",
+    "  swap 4 5  feeds Chintu and Meera: 3 of 5 mouths busy",
+    "  swap 5 1  feeds Dadi and Meera: 3 of 5 mouths busy",
+  ]
+  expect session.game == before
+}
+
+fn follow_hint(edit session: Session) -> Text {
+  hinted = say(edit session, "hint").trim_prefix("Psst: ").cut('.').0
+  say(edit session, hinted)
+}
+
+test "typing what the hints say wins, and Uncle holds out for the whole of par" {
+  level = each(Level.all)
+  var (session, _) = start(level)
+  for _ in 1..level.par { _ = follow_hint(edit session) }
+  expect follow_hint(edit session).contains("YOU WIN, in {level.par} moves")
+}

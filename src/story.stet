@@ -56,3 +56,20 @@ pub fn tell_turn(before: Ring, serving: Serving, move: Move, turn: Turn) -> List
 
   lines
 }
+
+fn eater(after: Ring, trip: Trip) -> Str {
+  if trip.eaten_at() is some(place) { after.friends[place].person.title } else { "UNCLE" }
+}
+
+// A turn in one line: who eats, and where that leaves things.
+pub fn summarize(turn: Turn) -> Text {
+  var eaters: List<Str> = [eater(turn.ring, turn.trip)]
+  if turn.next_trip is some(next) { eaters.push(eater(turn.ring, next)) }
+  standing = match turn.winner {
+    some(:you) => "you win!"
+    some(:uncle) => "everyone is full, and Uncle wins"
+    none => "{turn.ring.friends.count(friend => friend.is_chewing())} of 5 mouths busy"
+  }
+
+  "feeds {listed(eaters)}: {standing}"
+}

@@ -1,3 +1,4 @@
+import ./advice
 import ./helpers { ring_of }
 import ./levels { Level }
 
@@ -23,12 +24,13 @@ fn explore(
   edit winners: Set<Side>,
 ) {
   if is_finished.get(ring) is some(finished) {
-    expect finished or foresight.wins(:you, ring, 10)
+    expect finished or foresight.wins(:you, ring, advice.reach)
     return
   }
 
   is_finished[ring] = false
   serving = plan(edit foresight, ring).serving
+  expect advice.advise(edit foresight, ring, serving) is not :unclear
   for move in all_moves {
     turn = play(ring, serving, move)
     if turn.winner is some(winner) {
@@ -41,7 +43,7 @@ fn explore(
   is_finished[ring] = true
 }
 
-test "there are no stalemates, and either side can win each ring" {
+test "no stalemates, a hint is never stumped, and either side can win each ring" {
   set_time_limit(300s)
   var foresight = Foresight.new(), is_finished = Map<Ring, Bool>(), winners = Set<Side>()
   explore(edit foresight, each(Level.all).ring(), edit is_finished, edit winners)

@@ -1,0 +1,33 @@
+// Hints for the player.
+import ./foresight { Foresight, is_forced_after_move, is_forced_after_serving }
+import ./ring { Ring }
+import ./turn { Move, Serving, all_moves }
+
+// How many moves a hint looks ahead. That's enough to settle any game from the starting rings.
+pub const reach = 10
+
+// `moves` counts the one that you're about to make.
+pub type Advice = winning(move: Move, moves: Int) | too_late | unclear
+
+pub fn advise(edit foresight: Foresight, ring: Ring, serving: Serving) -> Advice {
+  claim match result {
+    // The move wins whatever Uncle does, and no move is sure to win sooner.
+    :winning(move, moves) => is_forced_after_move(:you, ring, serving, move, moves - 1)
+      and every later in 0..moves - 1 { not is_forced_after_serving(:you, ring, serving, later) }
+    // It never gives up on a game that you could still be sure to win, however slowly.
+    :too_late => every later: Size { not is_forced_after_serving(:you, ring, serving, later) }
+    :unclear => every later in 0..10 { not is_forced_after_serving(:you, ring, serving, later) }
+  }
+
+  for later in 0..reach {
+    for move in all_moves {
+      if foresight.wins_after_move(:you, ring, serving, move, u8(later)) {
+        return :winning(move, later + 1)
+      }
+    }
+
+    if foresight.wins_after_serving(:uncle, ring, serving, u8(later)) { return :too_late }
+  }
+
+  :unclear
+}
