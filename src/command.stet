@@ -1,9 +1,22 @@
 // Reads what the player types.
+import ./levels { Level }
 import ./ring { Place, Ring, clockwise, place_count }
 import ./turn { Move, Serving }
 
 // What the player asked for. Whether a move is allowed is settled later.
-pub type Command = nudge(Place) | swap(Place, Place) | hint | peek | board | help | quit
+pub type Command =
+  | nudge(Place)
+  | swap(Place, Place)
+  | hint
+  | peek
+  | undo
+  | again
+  | next_ring
+  | choose_ring(Level)
+  | list_rings
+  | board
+  | help
+  | quit
 
 pub table Mistake | message: Str {
   unknown_command | "Uncle didn't catch that. Try nudge 3, swap 1 2, or help."
@@ -11,7 +24,9 @@ pub table Mistake | message: Str {
   swap_which      | "Say which two friends, by number or by name, as in: swap 1 2"
   empty_bowl      | "That bowl is empty. Nudge one that has a puri in it."
   not_neighbors   | "Only two friends who stand next to each other can swap."
-  game_over       | "This game is over."
+  game_over       | "This game is over. Try undo, again, next or quit."
+  nothing_to_undo | "You haven't made a move yet."
+  no_such_ring    | "There's no such ring. Type rings to see them all."
 }
 
 // A place is named by its number, or by the start of the name of the friend who stands there.
@@ -21,6 +36,11 @@ fn find_place(word: Str, ring: Ring) -> Place? {
   }
 
   try Place.of(try ring.friends.find_where(friend => friend.person.name.starts_with(word)))
+}
+
+fn find_level(word: Str) -> Level? {
+  number = try word.to_int()
+  Level.all.first_where(level => level.number() == number)
 }
 
 pub fn parse(line: Str, ring: Ring) -> Command {
@@ -36,6 +56,11 @@ pub fn parse(line: Str, ring: Ring) -> Command {
     ["swap" | "s", ..] => fail Mistake.swap_which
     ["hint" | "h"] => :hint
     ["peek" | "p"] => :peek
+    ["undo" | "u"] => :undo
+    ["again" | "restart"] => :again
+    ["next"] => :next_ring
+    ["ring" | "rings"] => :list_rings
+    ["ring", number] => :choose_ring(find_level(number) else fail Mistake.no_such_ring)
     [] | ["board" | "b"] => :board
     ["help" | "rules" | "?"] => :help
     ["quit" | "q" | "exit"] => :quit

@@ -10,6 +10,9 @@ pub table Level | title: Str          | par: u8 {
   closing_time  | "Closing Time"      | 7
 }
 
+// Players count the rings from 1.
+pub fn Level.number(self) -> Int { Int(self) + 1 }
+
 fn friend(person: Person, wants: u8, chewing: u8 = 0) -> Friend {
   Friend { person, appetite: wants, chewing }
 }

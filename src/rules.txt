@@ -21,6 +21,9 @@ Names work as well as numbers, and so do first letters: swap meera dadi, n 3.
 Also:
   peek       See who would eat after each of your possible moves.
   hint       Be told a winning move, if there still is one.
+  undo       Take back a move.
+  again      Start this ring again.
+  next       Go on to the next ring. Or list them with rings, and type ring 4.
   board      See the ring again.
   help       See these rules.
   quit       Go home.

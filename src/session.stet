@@ -15,7 +15,8 @@ const rules: Str = embed "rules.txt"
 pub type Session {
   level: Level,
   game: Game,
-  favorite: Side? = none,  // who Uncle thought would win, when he last served
+  favorite: Side? = none,          // who Uncle thought would win, when he last served
+  past: List<(Game, Side?)> = [],  // those two before each move, for undo
   foresight: Foresight,
   pub readonly has_left: Bool = false,
 }
@@ -41,6 +42,11 @@ fn Session.obey(edit self, line: Str) -> List<Text> {
     :swap(one, other) => @play(command.swap_between(one, other))
     :hint => [@hint()]
     :peek => @peek()
+    :undo => @undo()
+    :again => @begin(@level)
+    :next_ring => @begin(Level.all.get(Int(@level) + 1) else fail Mistake.no_such_ring)
+    :choose_ring(level) => @begin(level)
+    :list_rings => list_rings()
     :board => @show()
     :help => rules.lines().map(rule => Text(rule))
     :quit => {
@@ -58,8 +64,10 @@ fn Session.serving(self) -> Serving {
 fn Session.begin(edit self, level: Level) -> List<Text> {
   @level = level
   @game = Game.new(level.ring())
+  @favorite = none
+  @past.clear()
   heading: List<Text> = [
-    "=== Ring {Int(level) + 1} of {Level.all.size}: {level.title} ===",
+    "=== Ring {level.number()} of {Level.all.size}: {level.title} ===",
     "It can be won in {level.par} moves, whatever Uncle does.",
   ]
   heading + @serve() + @show()
@@ -78,6 +86,7 @@ fn Session.play(edit self, move: Move) -> List<Text> {
 
   serving = @serving()
   before = @game.ring
+  @past.push((@game, @favorite))
   outcome = @game.make_move(move)
   told = story.tell_turn(before, serving, move, outcome)
   answer = if outcome.winner is some(winner) {
@@ -89,6 +98,15 @@ fn Session.play(edit self, move: Move) -> List<Text> {
   told + answer + @show()
 }
 
+fn Session.undo(edit self) -> List<Text> {
+  claim if fails { identical(self, old self) }
+
+  (game, favorite) = @past.pop() else fail Mistake.nothing_to_undo
+  @game = game
+  @favorite = favorite
+  ["Uncle kindly looks the other way while you take that back."] + @show()
+}
+
 fn Session.hint(edit self) -> Text {
   claim if fails { identical(self, old self) }
 
@@ -97,7 +115,7 @@ fn Session.hint(edit self) -> Text {
     :winning(move, 1) => "Psst: {command.spell(move, serving)}. Now!"
     :winning(move, moves) =>
       "Psst: {command.spell(move, serving)}. You can win in {moves} moves, counting that one."
-    :too_late => "Psst: he has you now, whatever you do."
+    :too_late => "Psst: he has you now, whatever you do. Try undo, or again."
     :unclear => "Psst: there's no sure win in the next {advice.reach} moves."
   }
 }
@@ -126,8 +144,24 @@ fn Session.prompt(self) -> List<Text> {
       choices = Set.of(nudges).keys().join(", ")
       ["Move {@game.moves + 1}: {choices}, or swap two neighbors, as in swap 1 2."]
     }
-    :over(:you, _) => ["YOU WIN, in {@game.moves} moves. Uncle has eaten!"]
-    :over(:uncle, _) => ["UNCLE WINS. Everyone is full, and he still hasn't eaten."]
+    :over(:you, _) => [
+      "YOU WIN, in {@game.moves} moves. Uncle has eaten!",
+      if @level.number() < Level.all.size {
+        "Type next for a harder ring, or again, or quit."
+      } else {
+        "That was the last ring. Type rings to pick another, or quit."
+      },
+    ]
+    :over(:uncle, _) => [
+      "UNCLE WINS. Everyone is full, and he still hasn't eaten.",
+      "Type undo to take a move back, or again, or quit.",
+    ]
     :uncles_go => panic("Uncle serves before the board is shown")
   }
+}
+
+fn list_rings() -> List<Text> {
+  Level.all.map(
+    level => "  ring {level.number()}  {level.title.pad_end(19)}can be won in {level.par} moves"
+  )
 }

@@ -1,9 +1,11 @@
+import ./ring { Place }
+
 fn say(edit session: Session, line: Str) -> Text { session.respond(line).join("\n") }
 
 test "a line that's refused doesn't use up the move" {
   var (session, _) = start(:after_school)
   before = session.game
-  line = each("dance", "nudge", "nudge 3", "swap 1 3", "swap 2 2")
+  line = each("dance", "nudge", "nudge 3", "swap 1 3", "swap 2 2", "undo", "ring 0", "ring 6")
   expect session.respond(line).size == 1
   expect session.game == before
 }
@@ -40,4 +42,44 @@ test "typing what the hints say wins, and Uncle holds out for the whole of par" 
   var (session, _) = start(level)
   for _ in 1..level.par { _ = follow_hint(edit session) }
   expect follow_hint(edit session).contains("YOU WIN, in {level.par} moves")
+}
+
+test "undo takes back even the last move, and the same move then gets the same answer" {
+  var (session, _) = start(:office_crowd)
+  while session.game.stage is :your_go(_) {
+    before = say(edit session, "board")
+    answer = say(edit session, "swap 1 2")
+    expect say(edit session, "undo").ends_with(before)
+    expect say(edit session, "swap 1 2") == answer
+  }
+}
+
+test "again, next and ring each start afresh" {
+  var (session, opening) = start(:after_school)
+  _ = session.respond("swap 1 2")
+  expect session.respond("again") == opening
+  expect say(edit session, "undo") == Mistake.nothing_to_undo.message
+  expect session.respond("next") == start(:office_crowd).1
+  expect say(edit session, "ring 5").contains("Ring 5 of 5: Closing Time")
+  expect say(edit session, "next") == Mistake.no_such_ring.message
+  expect session.respond("rings").last() == "  ring 5  Closing Time       can be won in 7 moves"
+}
+
+type Typed = nudge(Place) | swap(Place) | undo | hint | peek | again
+
+test "whatever is typed, it's answered within 80 columns" (level: Level, script: [Typed; 12]) {
+  set_time_limit(120s)
+  var (session, _) = start(level)
+  for typed in script {
+    lines = session.respond(match typed {
+      :nudge(bowl) => "nudge {bowl + 1}"
+      :swap(place) => "swap {place + 1} {(place + 1) % 5 + 1}"
+      :undo => "undo"
+      :hint => "hint"
+      :peek => "peek"
+      :again => "again"
+    })
+
+    expect not lines.is_empty() and lines.all(line => line.size < 80)
+  }
 }
