@@ -9,7 +9,7 @@ import ./uncle { Plan }
 type Mood =
   | busy      // he has nothing to crow about
   | foiling   // your last move let the win slip, as far as he can see
-  | content   // and it's still out of his sight
+  | content   // it slipped earlier
   | cornered  // every mouth is busy
 
 fn mood(game: Game, favorite: Side?, last_favorite: Side?) -> Mood {

@@ -9,7 +9,11 @@ const title = """
   Uncle has been serving pani puri since noon, and hasn't had one himself.
   An empty mouth eats what reaches it, and anyone chewing waves it on. So get
   all five mouths busy at once, and a puri will go right round and back to him.
-  He wins if everyone is full first. Type help for the rules.
+  He wins if everyone is full first.
+
+  After your move, every "chewing for" count drops by 1 and the puris set off.
+  A nudge sends one off before that. A swap moves friends, but not their bowls.
+  Type help for the rules, peek to see what each move does, or hint if stuck.
 
   """
 

@@ -14,7 +14,8 @@ So feed the slow chewers, and get all five mouths busy at once.
 
 Your moves:
   nudge 3    Send a puri from bowl 3 right now, before the chewing goes by.
-             It passes even a friend who is only chewing for 1.
+             It passes even a friend who is only chewing for 1, but whoever
+             eats it gets this turn's chewing as a head start.
   swap 1 2   Two neighbors trade places. The bowls stay where they are.
 Names work as well as numbers, and so do first letters: swap meera dadi, n 3.
 

@@ -22,14 +22,15 @@ pub type Session {
 }
 
 // Returns the session and its opening lines.
-pub fn start(level: Level) -> (Session, List<Text>) {
+pub fn start(level: Level) -> (Session, List<Text>) uses nothing {
   game = Game.new(level.ring())
   var session = Session { level, game, foresight: Foresight.new() }
   lines = session.begin(level)
   (session, lines)
 }
 
-pub fn Session.respond(edit self, line: Str) -> List<Text> {
+// With no ports, neither luck nor the clock can come into the game.
+pub fn Session.respond(edit self, line: Str) -> List<Text> uses nothing {
   @obey(line) catch mistake { [mistake.message] }
 }
 

@@ -83,3 +83,11 @@ test "whatever is typed, it's answered within 80 columns" (level: Level, script:
     expect not lines.is_empty() and lines.all(line => line.size < 80)
   }
 }
+
+test "help explains every command, within 80 columns" {
+  var (session, _) = start(:after_school)
+  lines = session.respond("help")
+  word = each("nudge", "swap", "peek", "hint", "undo", "again", "next", "board", "help", "quit")
+  expect lines.any(line => line.starts_with("  {word} "))
+  expect lines.all(line => line.size < 80)
+}
