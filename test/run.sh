@@ -3,11 +3,28 @@
 set -eu
 
 expect_text() {
-  grep -qF -- "$1" out || { echo "expected '$1', but got: $(cat out)"; exit 1; }
+  grep -qF -- "$1" out || { echo "expected '$1', but got: $(tail -n 40 out)"; exit 1; }
 }
+
+# A whole evening: every ring won in par. These are spoilers.
+printf '%s\n' \
+  'swap dadi chintu' 'swap 1 2' 'nudge 1' next \
+  'n 4' 's 4 5' 's 1 2' 'n 1' next \
+  's 3 4' 'n 1' 's 1 2' 'n 1' 'n 2' next \
+  'n 2' 's 5 1' 's 3 4' 's 2 3' 's 1 2' 'n 1' next \
+  's 5 1' 's 5 1' 's 3 4' 's 5 1' 's 3 4' 's 1 2' 'n 1' quit | "$PROGRAM" > out
+for par in 3 4 5 6 7; do expect_text "YOU WIN, in $par moves"; done
+expect_text 'Make me one more.'
+expect_text 'Come hungry tomorrow!'
 
 yes 'swap 1 2' | head -n 10 | "$PROGRAM" 2 > out
 expect_text 'UNCLE WINS'
+
+# A very long line costs no move, and a long session on the hardest ring keeps up.
+{ head -c 10000000 /dev/zero | tr '\0' x; echo; echo board; } | "$PROGRAM" | tail -n 1 > out
+expect_text 'Move 1:'
+yes "$(printf 'swap 1 2\nhint\nundo')" | head -n 30000 | "$PROGRAM" 5 | tail -n 1 > out
+expect_text 'Move 1:'
 
 "$PROGRAM" --help > out
 expect_text usage
