@@ -19,3 +19,14 @@ The brief leaves these open. Each has the answer that the program gives today.
 5. Every starting ring can be won, whatever Uncle does.
 6. Nothing is hidden: the board shows all that decides the game, and there's no luck in it.
 7. Uncle really looks ahead: he never misses a win, or a way out, that's within his sight.
+
+## Other rules that a player would notice
+- After a swap, the puri in the lower-numbered bowl sets off first.
+- There's no passing, and no limit on the number of moves.
+- Among equally good servings, Uncle picks the one that leaves you the fewest quick wins, and then
+  the one that fills people up the most. The same moves always get the same servings and words.
+- Commands and names can be in any case. A name can be cut down to its first letter, and so can
+  nudge, swap, peek, hint, undo, board and quit. An empty line shows the board again.
+- Undo works after the game has ended, and goes back as far as the start of the ring.
+- Every ring is open from the start, and nothing is saved between runs.
+- Quitting or ending the input exits with 0, unreadable input with 1, and a bad argument with 2.
