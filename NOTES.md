@@ -22,7 +22,7 @@ The brief leaves these open. Each has the answer that the program gives today.
 
 ## Other rules that a player would notice
 - After a swap, the puri in the lower-numbered bowl sets off first.
-- There's no passing, and no limit on the number of moves.
+- You can't skip a move, and there's no limit on the number of moves.
 - Among equally good servings, Uncle picks the one that leaves you the fewest quick wins, and then
   the one that fills people up the most. The same moves always get the same servings and words.
 - Commands and names can be in any case. A name can be cut down to its first letter, and so can

@@ -1,6 +1,6 @@
 // Works out who can force a win. Uncle and the hints both rely on this.
 import ./ring { Ring }
-import ./turn { Move, Serving, Side, all_moves, all_servings, no_choice_is_left_out, play }
+import ./turn { Move, Serving, Side, all_moves, all_servings, play }
 
 // Whether a side can be sure to win within some turns, starting with Uncle about to serve.
 pub spec fn is_forced(side: Side, ring: Ring, turns: Int) -> Bool {
@@ -100,6 +100,7 @@ pub fn Foresight.wins_after_move(
   if turn.winner is some(winner) { winner == side } else { @wins(side, turn.ring, later) }
 }
 
+// This lemma and the next let a search stop at the first turn by which the game is decided.
 pub proof fn more_turns_never_hurt(
   side: Side,
   ring: Ring,

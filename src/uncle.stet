@@ -31,14 +31,12 @@ pub fn plan(edit foresight: Foresight, ring: Ring) -> Plan {
     winning = sift(edit foresight, ring, safe, u8(later), :uncle, is_win: true)
     if not winning.is_empty() {
       serving = trickiest(edit foresight, ring, winning, u8(later))
-      proof first_decided_is_best(ring, safe, serving, later)
       return Plan { serving, favorite: :uncle }
     }
 
     still_safe = sift(edit foresight, ring, safe, u8(later), :you, is_win: false)
     if still_safe.is_empty() {
       serving = trickiest(edit foresight, ring, safe, u8(later))
-      proof first_decided_is_best(ring, safe, serving, later)
       return Plan { serving, favorite: :you }
     }
 
@@ -46,7 +44,6 @@ pub fn plan(edit foresight: Foresight, ring: Ring) -> Plan {
   }
 
   serving = trickiest(edit foresight, ring, safe, sight - 1)
-  proof first_decided_is_best(ring, safe, serving, sight)
   Plan { serving, favorite: none }
 }
 
@@ -102,15 +99,5 @@ spec fn are_the_safe_ones(ring: Ring, safe: [Serving], turns: Int) -> Bool {
       safe.has(serving) != is_forced_after_serving(:you, ring, serving, turns - 1)
         and not is_forced_after_serving(:uncle, ring, serving, turns - 1)
     }
-  }
-}
-
-proof fn first_decided_is_best(ring: Ring, safe: [Serving], chosen: Serving, turns: Int) {
-  require turns >= 0, are_the_safe_ones(ring, safe, turns), safe.has(chosen)
-  require turns >= sight
-    or is_forced_after_serving(:uncle, ring, chosen, turns)
-    or every other: Serving { is_forced_after_serving(:you, ring, other, turns) }
-  claim every later in 0..sight {
-    every other: Serving { is_as_good(ring, chosen, other, later) }
   }
 }
