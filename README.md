@@ -43,6 +43,9 @@ eats it, and is busy for as many turns as that friend's "chews" number.
 ## What's proved
 - A puri passes exactly the friends who are chewing, up to the first who isn't. That friend eats it,
   and it changes nobody else. It reaches Uncle exactly when all five are chewing.
+- In a swap, just those two neighbors trade places, then the chewing goes by, and then the puris set
+  off, lower bowl first. In a nudge, that puri goes first, then the chewing, and then the other. Each
+  puri meets the ring as the step before left it, and the turn changes nothing else.
 - You win exactly when a puri passes all five. Uncle wins exactly when everyone is full first.
 - The number of puris served always equals those in bowls, in friends and in Uncle, and is two for
   each move that you get.
@@ -55,7 +58,6 @@ eats it, and is busy for as many turns as that friend's "chews" number.
 ## What's only tested
 - Each starting ring can be won against any play, in the number of moves that it announces and no
   fewer. The test runs the proved search on all five, so it leaves out nothing that Uncle could do.
-- The order of events in a turn, and who moves in a swap, are compared with a plain model.
 - Each puri is counted against the friend who really ate it.
 - In every game that can be played against this Uncle, a hint has an answer, and play goes in circles
   only if you keep passing up a sure win.

@@ -29,14 +29,25 @@ pub data Trip { bowl: Place, waves: Waves }
 
 pub type Waves = Int where 0 <= it <= place_count
 
-pub fn clockwise(from: Place, steps: Waves) -> Place { (from + steps) % place_count }
+pub fn clockwise(from: Place, steps: Waves) -> Place {
+  claim result == from + steps or result == from + steps - 5
+
+  (from + steps) % place_count
+}
 
 // Where the puri was eaten, or none if it went all the way round to Uncle.
 pub fn Trip.eaten_at(self) -> Place? {
+  claim if @waves == 5 { result is none } else { result == (@bowl + @waves) % 5 }
+
   if @waves < place_count { clockwise(@bowl, @waves) } else { none }
 }
 
-pub fn Friend.is_chewing(self) -> Bool { @chewing > 0 }
+pub fn Friend.is_chewing(self) -> Bool {
+  claim result == (@chewing != 0)
+
+  @chewing > 0
+}
+
 pub fn Friend.is_full(self) -> Bool { @appetite == 0 }
 
 pub fn Ring.is_all_chewing(self) -> Bool { @friends.all(friend => friend.is_chewing()) }

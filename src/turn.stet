@@ -1,5 +1,6 @@
 // One turn: Uncle serves two puris, you make one move, a little time passes, and the puris set off.
-import ./ring { Place, Ring, Trip, clockwise, place_count }
+import arrays
+import ./ring { Friend, Person, Place, Ring, Trip, clockwise, place_count }
 
 // The bowls that Uncle's two puris go into, which may be the same one.
 pub data Serving { first: Place, second: Place } where first <= second
@@ -26,6 +27,7 @@ pub fn Serving.bowl_of(self, puri: Puri) -> Place {
 pub fn Serving.in_order(self, move: Move) -> (Place, Place) {
   claim result == (@first, @second) or result == (@second, @first)
   claim if move is :nudge(puri) { result.0 == @bowl_of(puri) }
+  claim if move is :swap(_) { result.0 <= result.1 }
 
   if move is :nudge(:second) { (@second, @first) } else { (@first, @second) }
 }
@@ -48,9 +50,78 @@ fn winner_after(ring: Ring, trip: Trip) -> Side? {
   if trip.eaten_at() is none { :you } else if ring.is_all_full() { :uncle } else { none }
 }
 
+// Whether the puri passed just those who were chewing in this ring, up to the first who wasn't.
+spec fn goes_through(trip: Trip, ring: Ring) -> Bool {
+  every step in 0..5 {
+    is_chewing = ring.friends[(trip.bowl + step) % 5].chewing > 0
+    if step < trip.waves { is_chewing } else if step == trip.waves { not is_chewing } else { true }
+  }
+}
+
+// The ring once a puri has been eaten, or has gone round to Uncle.
+spec fn after_trip(ring: Ring, trip: Trip) -> Ring {
+  if trip.waves == 5 { return ring }
+  var friends = ring.friends
+  place = (trip.bowl + trip.waves) % 5
+  eater = friends[place]
+  friends[place] = Friend {
+    person: eater.person,
+    appetite: eater.appetite.saturating_sub(1),
+    chewing: eater.person.chew_time,
+  }
+
+  Ring { friends }
+}
+
+spec fn after_chewing(ring: Ring) -> Ring {
+  friends =
+    arrays.map(ring.friends, one => Friend { ..one, chewing: one.chewing.saturating_sub(1) })
+  Ring { friends }
+}
+
+// The ring that the first puri meets. A nudged one goes before anything else has happened.
+spec fn first_ring(before: Ring, move: Move) -> Ring {
+  :swap(place) = move else return before
+  var friends = before.friends
+  friends[place] = before.friends[(place + 1) % 5]
+  friends[(place + 1) % 5] = before.friends[place]
+  after_chewing(Ring { friends })
+}
+
+// The ring that the second puri meets. After a swap, the turn's chewing has already gone by.
+spec fn second_ring(before: Ring, move: Move, first_trip: Trip) -> Ring {
+  ring = after_trip(first_ring(before, move), first_trip)
+  if move is :nudge(_) { after_chewing(ring) } else { ring }
+}
+
 pub fn play(before: Ring, serving: Serving, move: Move) -> Turn {
   claim never panics
   claim terminates
+
+  // Each puri passes exactly those who are chewing as it sets off.
+  claim goes_through(result.trip, first_ring(before, move))
+  claim if result.next_trip is some(next) {
+    goes_through(next, second_ring(before, move, result.trip))
+  }
+
+  // The turn leaves the ring as its last puri did.
+  claim result.ring == match result.next_trip {
+    some(next) => after_trip(second_ring(before, move, result.trip), next)
+    none => after_trip(first_ring(before, move), result.trip)
+  }
+
+  // The second puri stays put exactly when the first has reached Uncle or left everyone full.
+  claim (result.next_trip is none)
+    == (result.trip.waves == 5
+      or every friend in after_trip(first_ring(before, move), result.trip).friends {
+        friend.appetite == 0
+      })
+
+  // Nobody leaves the ring or joins it.
+  claim every person: Person {
+    result.ring.friends.count(friend => friend.person == person)
+      == before.friends.count(friend => friend.person == person)
+  }
 
   // You win exactly when a puri goes all the way round, which takes five busy mouths.
   claim (result.winner == :you) == ((result.next_trip else result.trip).waves == 5)
