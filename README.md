@@ -48,7 +48,10 @@ eats it, and is busy for as many turns as that friend's "chews" number.
   puri meets the ring as the step before left it, and the turn changes nothing else.
 - You win exactly when a puri passes all five. Uncle wins exactly when everyone is full first.
 - The number of puris served always equals those in bowls, in friends and in Uncle, and is two for
-  each move that you get.
+  each move that you get. A bowl loses only the puris that set off from it, so a leftover one is
+  where Uncle served it.
+- Each puri is counted against the friend that it stopped at. In a ring of five different people,
+  each one's appetite has fallen by just that count, until they're full.
 - A line that the game refuses changes nothing.
 - The search for forced wins gives the right answer, over every serving and every move.
 - No other serving would let Uncle force a win sooner, or hold off yours longer, within seven turns.
@@ -58,7 +61,6 @@ eats it, and is busy for as many turns as that friend's "chews" number.
 ## What's only tested
 - Each starting ring can be won against any play, in the number of moves that it announces and no
   fewer. The test runs the proved search on all five, so it leaves out nothing that Uncle could do.
-- Each puri is counted against the friend who really ate it.
 - In every game that can be played against this Uncle, a hint has an answer, and play goes in circles
   only if you keep passing up a sure win.
 - Nothing is hidden: changing any friend, or the serving, changes the printed board.

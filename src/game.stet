@@ -1,6 +1,10 @@
 // A game in progress: whose go it is, and where every puri has got to.
-import ./ring { Person, Place, Ring }
-import ./turn { Move, Serving, Side, Turn, play }
+import ./ring { Person, Place, Ring, Trip }
+import ./turn { Move, Serving, Side, Turn, first_ring, play, second_ring }
+
+spec fn one_if(condition: Bool) -> Int {
+  if condition { 1 } else { 0 }
+}
 
 pub type Stage =
   | uncles_go
@@ -8,6 +12,12 @@ pub type Stage =
   | over(winner: Side, leftover: Place?)  // with the bowl of a puri that never set off
 
 pub fn Stage.puris_in(self, bowl: Place) -> Int {
+  claim result == match self {
+    :your_go(serving) => one_if(serving.first == bowl) + one_if(serving.second == bowl)
+    :over(_, some(place)) => one_if(place == bowl)
+    :uncles_go | :over(_, none) => 0
+  }
+
   match self {
     :uncles_go => 0
     :your_go(serving) => [serving.first, serving.second].count(place => place == bowl)
@@ -24,6 +34,7 @@ pub fn Stage.puris_for_uncle(self) -> Int {
 }
 
 pub type Game {
+  pub readonly start: Ring,
   pub readonly ring: Ring,
   pub readonly stage: Stage,
   pub readonly moves: Int,
@@ -34,16 +45,50 @@ pub type Game {
   claim @served == @stage.puris_in_bowls() + @eaters.size + @stage.puris_for_uncle()
   // He serves two for every move that you get.
   claim @served == 2 * (@moves + if @stage is :your_go(_) { 1 } else { 0 })
+  // Wherever a friend now stands, their appetite has fallen by just the puris counted against them.
+  claim if has_five_people(@start) {
+    has_five_people(@ring) and appetites_agree(@start, @ring, @eaters)
+  }
 
-pub fn Game.new(ring: Ring) -> Game {
-  Game { ring, stage: :uncles_go, moves: 0, served: 0, eaters: [] }
+pub spec fn has_five_people(ring: Ring) -> Bool {
+  every one in 0..5 {
+    every other in 0..5 {
+      one == other or ring.friends[one].person != ring.friends[other].person
+    }
+  }
 }
 
-pub fn Game.eaten_by(self, person: Person) -> Int { @eaters.count(eater => eater == person) }
+spec fn appetites_agree(start: Ring, now: Ring, eaters: [Person]) -> Bool {
+  every friend in now.friends {
+    any was in start.friends {
+      was.person == friend.person
+        and friend.appetite == max(Int(was.appetite) - eaters.count_of(friend.person), 0)
+    }
+  }
+}
+
+// Whether a puri that was sent into this ring stopped at this person.
+spec fn stops_at(person: Person, ring: Ring, trip: Trip) -> Bool {
+  trip.waves < 5 and ring.friends[(trip.bowl + trip.waves) % 5].person == person
+}
+
+pub fn Game.new(ring: Ring) -> Game {
+  claim result.ring == ring and result.start == ring
+  claim result.stage == :uncles_go and result.moves == 0
+
+  Game { start: ring, ring, stage: :uncles_go, moves: 0, served: 0, eaters: [] }
+}
+
+pub fn Game.eaten_by(self, person: Person) -> Int {
+  claim result == @eaters.count_of(person)
+
+  @eaters.count(eater => eater == person)
+}
 
 pub fn Game.serve(edit self, serving: Serving) {
   require @stage is :uncles_go
   claim @stage == :your_go(serving) and @ring == old @ring
+  claim @moves == old @moves and @eaters == old @eaters and @start == old @start
 
   @served += 2
   @stage = :your_go(serving)
@@ -58,6 +103,26 @@ pub fn Game.make_move(edit self, move: Move) -> Turn {
     :over(winner, _) => result.winner == winner
     :your_go(_) => false
   }
+
+  claim @start == old @start
+
+  // Each bowl loses just the puris that set off from it, so a leftover one is where he served it.
+  claim every bowl: Place {
+    gone = one_if(result.trip.bowl == bowl) + one_if(result.next_trip?.bowl == bowl)
+    @stage.puris_in(bowl) == (old @stage).puris_in(bowl) - gone
+  }
+
+  // Each puri is counted against the friend that it stopped at, or else against Uncle.
+  claim every person: Person {
+    has_first = stops_at(person, first_ring(old @ring, move), result.trip)
+    has_second = result.next_trip is some(next)
+      and stops_at(person, second_ring(old @ring, move, result.trip), next)
+    @eaters.count_of(person)
+      == (old @eaters).count_of(person) + one_if(has_first) + one_if(has_second)
+  }
+
+  claim @stage.puris_for_uncle()
+    == one_if(result.trip.waves == 5) + one_if(result.next_trip?.waves == 5)
 
   :your_go(serving) = @stage else panic("it's your go")
   turn = play(@ring, serving, move)

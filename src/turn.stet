@@ -80,7 +80,7 @@ spec fn after_chewing(ring: Ring) -> Ring {
 }
 
 // The ring that the first puri meets. A nudged one goes before anything else has happened.
-spec fn first_ring(before: Ring, move: Move) -> Ring {
+pub spec fn first_ring(before: Ring, move: Move) -> Ring {
   :swap(place) = move else return before
   var friends = before.friends
   friends[place] = before.friends[(place + 1) % 5]
@@ -89,7 +89,7 @@ spec fn first_ring(before: Ring, move: Move) -> Ring {
 }
 
 // The ring that the second puri meets. After a swap, the turn's chewing has already gone by.
-spec fn second_ring(before: Ring, move: Move, first_trip: Trip) -> Ring {
+pub spec fn second_ring(before: Ring, move: Move, first_trip: Trip) -> Ring {
   ring = after_trip(first_ring(before, move), first_trip)
   if move is :nudge(_) { after_chewing(ring) } else { ring }
 }
