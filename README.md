@@ -54,13 +54,14 @@ eats it, and is busy for as many turns as that friend's "chews" number.
   each one's appetite has fallen by just that count, until they're full.
 - A line that the game refuses changes nothing.
 - The search for forced wins gives the right answer, over every serving and every move.
+- Each starting ring has five different people, all hungry. It can be won against any play, in the
+  number of moves that it announces and no fewer. That last part is computed: the build runs the
+  proved search on every ring, and `stet prove` fails unless all of them pass.
 - No other serving would let Uncle force a win sooner, or hold off yours longer, within seven turns.
 - A hinted move wins in as many moves as the hint counts, whatever Uncle does, and no move is sure
   to win sooner. A hint never says that it's too late while you can still force a win.
 
 ## What's only tested
-- Each starting ring can be won against any play, in the number of moves that it announces and no
-  fewer. The test runs the proved search on all five, so it leaves out nothing that Uncle could do.
 - In every game that can be played against this Uncle, a hint has an answer, and play goes in circles
   only if you keep passing up a sure win.
 - Nothing is hidden: changing any friend, or the serving, changes the printed board.

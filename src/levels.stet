@@ -1,4 +1,6 @@
 // The starting rings, from the easiest to the hardest.
+import ./foresight { Foresight, is_forced }
+import ./game { has_five_people }
 import ./ring { Friend, Person, Ring }
 
 // `par` is the fewest turns in which you can be sure to win.
@@ -19,6 +21,10 @@ fn friend(person: Person, wants: u8, chewing: u8 = 0) -> Friend {
 
 // Small changes matter here: most rings are won by any moves at all, or by none.
 pub fn Level.ring(self) -> Ring {
+  // The claims about who wins, and who has eaten what, only cover rings that start like this.
+  claim has_five_people(result)
+  claim every one in result.friends { one.appetite > 0 }
+
   friends = match self {
     :after_school => [
       friend(:chintu, wants: 2, chewing: 1),
@@ -59,3 +65,20 @@ pub fn Level.ring(self) -> Ring {
 
   Ring { friends }
 }
+
+fn is_won_in_par(level: Level) -> Bool {
+  claim result
+    == (is_forced(:you, level.ring(), level.par)
+      and not is_forced(:you, level.ring(), level.par - 1))
+
+  var foresight = Foresight.new()
+  foresight.wins(:you, level.ring(), level.par)
+    and not foresight.wins(:you, level.ring(), level.par - 1)
+}
+
+// The prover can't play out a search this large, so the build runs it. The prover sees only the
+// list that comes out, so this line is all that ties the claim below to the one above.
+const won_in_par: List<Level> = Level.all.filter(is_won_in_par)
+
+// Each ring can be won in the moves that it announces, whatever Uncle does, and in no fewer.
+pub proof fn every_ring_can_be_won(level: Level) { claim won_in_par.has(level) }

@@ -1,5 +1,4 @@
 // One turn: Uncle serves two puris, you make one move, a little time passes, and the puris set off.
-import arrays
 import ./ring { Friend, Person, Place, Ring, Trip, clockwise, place_count }
 
 // The bowls that Uncle's two puris go into, which may be the same one.
@@ -73,10 +72,13 @@ spec fn after_trip(ring: Ring, trip: Trip) -> Ring {
   Ring { friends }
 }
 
+spec fn chewed(friend: Friend) -> Friend {
+  Friend { ..friend, chewing: friend.chewing.saturating_sub(1) }
+}
+
 spec fn after_chewing(ring: Ring) -> Ring {
-  friends =
-    arrays.map(ring.friends, one => Friend { ..one, chewing: one.chewing.saturating_sub(1) })
-  Ring { friends }
+  [a, b, c, d, e] = ring.friends
+  Ring { friends: [chewed(a), chewed(b), chewed(c), chewed(d), chewed(e)] }
 }
 
 // The ring that the first puri meets. A nudged one goes before anything else has happened.
