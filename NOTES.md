@@ -23,8 +23,10 @@ The brief leaves these open. Each has the answer that the program gives today.
 ## Other rules that a player would notice
 - After a swap, the puri in the lower-numbered bowl sets off first.
 - You can't skip a move, and there's no limit on the number of moves.
-- Among equally good servings, Uncle picks the one that leaves you the fewest quick wins, and then
-  the one that fills people up the most. The same moves always get the same servings and words.
+- Among equally good servings, Uncle picks the one that leaves you the fewest quick wins: different
+  moves that win as soon as you can. Two puris in one bowl make one nudge. Then he picks the one that
+  fills people up the most, added up over a nudge of each puri and the five swaps, and then the one
+  with the lowest bowls. The same moves always get the same servings and words.
 - Commands and names can be in any case. A name can be cut down to its first letter, and so can
   nudge, swap, peek, hint, undo, board and quit. An empty line shows the board again.
 - Undo works after the game has ended, and goes back as far as the start of the ring.

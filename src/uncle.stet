@@ -79,7 +79,12 @@ fn trickiest(edit foresight: Foresight, ring: Ring, servings: [Serving], later: 
   for serving in servings {
     var winning_replies = 0, appetite_left = 0
     for move in all_moves {
-      if foresight.wins_after_move(:you, ring, serving, move, later) { winning_replies += 1 }
+      // Two puris in one bowl make the same nudge, which is only one way to win.
+      is_repeat = move == :nudge(:second) and serving.first == serving.second
+      if not is_repeat and foresight.wins_after_move(:you, ring, serving, move, later) {
+        winning_replies += 1
+      }
+
       appetite_left += play(ring, serving, move).ring.friends.sum(friend => Int(friend.appetite))
     }
 

@@ -1,6 +1,7 @@
 import ./advice
 import ./helpers { ring_of }
 import ./levels { Level }
+import ./ring { Friend }
 
 test "he fills the last hungry friend when he can" {
   var foresight = Foresight.new()
@@ -13,6 +14,21 @@ test "he fills the last hungry friend when he can" {
 test "he knows that each starting ring is yours to lose" {
   var foresight = Foresight.new()
   expect plan(edit foresight, each(Level.all).ring()).favorite == :you
+}
+
+// This can be reached in Closing Time. Any nudge wins, and no swap does.
+test "when he's cornered, he leaves one winning nudge and not two" {
+  var foresight = Foresight.new()
+  friends = [
+    Friend { person: :zoya, appetite: 0, chewing: 1 },
+    Friend { person: :dadi, appetite: 0, chewing: 1 },
+    Friend { person: :farhan, appetite: 0, chewing: 1 },
+    Friend { person: :meera, appetite: 0, chewing: 1 },
+    Friend { person: :chintu, appetite: 1, chewing: 1 },
+  ]
+
+  // Both in Meera's bowl, or both in Chintu's, would fill him after four swaps of the five.
+  expect plan(edit foresight, Ring { friends }).serving == Serving { first: 3, second: 3 }
 }
 
 // Follows every line of play. One may come back to a ring that it has been through, as when you

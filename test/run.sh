@@ -11,7 +11,7 @@ printf '%s\n' \
   'swap dadi chintu' 'swap 1 2' 'nudge 1' next \
   'n 4' 's 4 5' 's 1 2' 'n 1' next \
   's 3 4' 'n 1' 's 1 2' 'n 1' 'n 2' next \
-  'n 2' 's 5 1' 's 3 4' 's 2 3' 's 1 2' 'n 1' next \
+  'n 2' 's 5 1' 's 3 4' 's 2 3' 's 1 2' 'n 5' next \
   's 5 1' 's 5 1' 's 3 4' 's 5 1' 's 3 4' 's 1 2' 'n 1' quit | "$PROGRAM" > out
 for par in 3 4 5 6 7; do expect_text "YOU WIN, in $par moves"; done
 expect_text 'Make me one more.'
