@@ -58,6 +58,8 @@ eats it, and is busy for as many turns as that friend's "chews" number.
   number of moves that it announces and no fewer. That last part is computed: the build runs the
   proved search on every ring, and `stet prove` fails unless all of them pass.
 - No other serving would let Uncle force a win sooner, or hold off yours longer, within seven turns.
+  Among equally good ones, he leaves you the fewest quick wins, then fills people up the most, and
+  then takes the lowest bowls. So the ring alone settles his serving.
 - A hinted move wins in as many moves as the hint counts, whatever Uncle does, and no move is sure
   to win sooner. A hint never says that it's too late while you can still force a win.
 

@@ -1,7 +1,7 @@
 // How Uncle chooses where to serve.
-import ./foresight { Foresight, is_forced_after_serving }
+import ./foresight { Foresight, is_forced, is_forced_after_move, is_forced_after_serving }
 import ./ring { Ring }
-import ./turn { Serving, Side, all_moves, all_servings, play }
+import ./turn { Move, Serving, Side, all_moves, all_servings, play }
 
 // How many turns he looks ahead, counting the one that he's serving for.
 pub const sight = 7
@@ -18,11 +18,52 @@ spec fn is_as_good(ring: Ring, chosen: Serving, other: Serving, later: Int) -> B
   not misses_win and not misses_escape
 }
 
+// Whether the move wins as soon as any could, within his sight.
+spec fn is_quick_win(ring: Ring, serving: Serving, move: Move) -> Bool {
+  any later in 0..7 {
+    is_forced_after_move(:you, ring, serving, move, later)
+      and (later == 0 or not is_forced_after_serving(:you, ring, serving, later - 1))
+  }
+}
+
+// Counts moves as the player does, for whom two puris in one bowl make one nudge.
+spec fn quick_wins(ring: Ring, serving: Serving, moves: [Move]) -> Int {
+  moves.count(
+    move => is_quick_win(ring, serving, move)
+      and not (move == :nudge(:second) and serving.first == serving.second)
+  )
+}
+
+// How hungry the friends are after the turn, added up over these moves.
+spec fn hunger_left(ring: Ring, serving: Serving, moves: [Move]) -> Int {
+  moves.sum(move => play(ring, serving, move).ring.friends.sum(friend => friend.appetite))
+}
+
+// Of equally good servings, he takes the one for which this is least.
+spec fn rank(ring: Ring, serving: Serving) -> (Int, Int, Int, Int) {
+  (
+    quick_wins(ring, serving, all_moves),
+    hunger_left(ring, serving, all_moves),
+    serving.first,
+    serving.second,
+  )
+}
+
 // He wins as soon as he can, and otherwise holds you off for as long as he can.
 pub fn plan(edit foresight: Foresight, ring: Ring) -> Plan {
   claim every later in 0..7 {
     every other: Serving { is_as_good(ring, result.serving, other, later) }
   }
+
+  // No two servings rank the same, so the ring alone settles which he takes.
+  claim every other: Serving {
+    if every later in 0..7 { is_as_good(ring, other, result.serving, later) } {
+      rank(ring, result.serving) <= rank(ring, other)
+    }
+  }
+
+  claim (result.favorite == :you) == is_forced(:you, ring, 7)
+  claim (result.favorite == :uncle) == is_forced(:uncle, ring, 7)
 
   var safe = all_servings
   for later in 0..sight {
@@ -69,29 +110,50 @@ fn sift(
   kept
 }
 
-// Of servings that are equally good, picks the one that leaves you the fewest winning replies, and
-// then the one that does the most to fill people up.
+// Of servings that are equally good, picks the one that leaves you the fewest winning replies, then
+// the one that does the most to fill people up, and then the one with the lowest bowls.
 fn trickiest(edit foresight: Foresight, ring: Ring, servings: [Serving], later: u8) -> Serving {
   require not servings.is_empty()
+  proved require every serving in servings { shows_quick_wins(ring, serving, later) }
   claim servings.has(result)
+  claim every other in servings { rank(ring, result) <= rank(ring, other) }
 
-  var scores = List<(Int, Int)>()
-  for serving in servings {
-    var winning_replies = 0, appetite_left = 0
-    for move in all_moves {
-      // Two puris in one bowl make the same nudge, which is only one way to win.
-      is_repeat = move == :nudge(:second) and serving.first == serving.second
-      if not is_repeat and foresight.wins_after_move(:you, ring, serving, move, later) {
-        winning_replies += 1
-      }
+  var scores = List<(Int, Int, Int, Int)>()
+  for serving in servings { scores.push(score(edit foresight, ring, serving, later)) }
+  servings[scores.find_min_by(one => one) else panic("there is a score for each serving")]
+}
 
-      appetite_left += play(ring, serving, move).ring.friends.sum(friend => Int(friend.appetite))
+fn score(
+  edit foresight: Foresight,
+  ring: Ring,
+  serving: Serving,
+  later: u8,
+) -> (Int, Int, Int, Int) {
+  proved require shows_quick_wins(ring, serving, later)
+  claim result == rank(ring, serving)
+
+  var winning_replies = 0, appetite_left = 0
+  for at, move in all_moves {
+    invariant winning_replies == quick_wins(ring, serving, all_moves[..at])
+    invariant appetite_left == hunger_left(ring, serving, all_moves[..at])
+
+    // Two puris in one bowl make the same nudge, which is only one way to win.
+    is_repeat = move == :nudge(:second) and serving.first == serving.second
+    if not is_repeat and foresight.wins_after_move(:you, ring, serving, move, later) {
+      winning_replies += 1
     }
 
-    scores.push((winning_replies, appetite_left))
+    appetite_left += play(ring, serving, move).ring.friends.sum(friend => Int(friend.appetite))
   }
 
-  servings[scores.find_min_by(score => score) else panic("there is a score for each serving")]
+  (winning_replies, appetite_left, serving.first, serving.second)
+}
+
+// Whether looking `later` turns ahead finds just the quick wins.
+spec fn shows_quick_wins(ring: Ring, serving: Serving, later: Int) -> Bool {
+  every move: Move {
+    is_quick_win(ring, serving, move) == is_forced_after_move(:you, ring, serving, move, later)
+  }
 }
 
 // Whether `safe` has just the servings after which neither side can force a win within `turns`,

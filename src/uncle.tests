@@ -31,6 +31,18 @@ test "when he's cornered, he leaves one winning nudge and not two" {
   expect plan(edit foresight, Ring { friends }).serving == Serving { first: 3, second: 3 }
 }
 
+// Any nudge wins here too. After most swaps, the puris feed the friend at their bowl and the next.
+test "of servings that leave you as many wins, he takes the one that fills people most" {
+  var foresight = Foresight.new()
+  ring = ring_of([1; 5], [0, 0, 2, 2, 0])
+  expect plan(edit foresight, ring).serving == Serving { first: 2, second: 2 }
+}
+
+test "when nobody would eat whatever he did, he takes the lowest bowl" {
+  var foresight = Foresight.new()
+  expect plan(edit foresight, ring_of([2; 5])).serving == Serving { first: 0, second: 0 }
+}
+
 // Follows every line of play. One may come back to a ring that it has been through, as when you
 // keep swapping the last hungry friend out of reach, but only if you could be winning instead.
 fn explore(
