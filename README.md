@@ -52,14 +52,17 @@ eats it, and is busy for as many turns as that friend's "chews" number.
   where Uncle served it.
 - Each puri is counted against the friend that it stopped at. In a ring of five different people,
   each one's appetite has fallen by just that count, until they're full.
-- A line that the game refuses changes nothing.
+- A line that the game refuses changes nothing. A command that it has understood is refused only if
+  it isn't allowed. A nudge or a swap plays that one turn, undo restores the game as it was a move
+  ago, again, next and ring start the right ring, and no other command touches the game.
 - The search for forced wins gives the right answer, over every serving and every move.
 - Each starting ring has five different people, all hungry. It can be won against any play, in the
   number of moves that it announces and no fewer. That last part is computed: the build runs the
   proved search on every ring, and `stet prove` fails unless all of them pass.
 - No other serving would let Uncle force a win sooner, or hold off yours longer, within seven turns.
   Among equally good ones, he leaves you the fewest quick wins, then fills people up the most, and
-  then takes the lowest bowls. So the ring alone settles his serving.
+  then takes the lowest bowls. So the ring alone settles his serving, and it's the one that you
+  face in every game, even after an undo.
 - A hinted move wins in as many moves as the hint counts, whatever Uncle does, and no move is sure
   to win sooner. A hint never says that it's too late while you can still force a win.
 
@@ -67,4 +70,4 @@ eats it, and is busy for as many turns as that friend's "chews" number.
 - In every game that can be played against this Uncle, a hint has an answer, and play goes in circles
   only if you keep passing up a sure win.
 - Nothing is hidden: changing any friend, or the serving, changes the printed board.
-- Reading commands, undo, and all of the wording, including that of hints.
+- Reading commands, and all of the wording, including that of hints.

@@ -20,9 +20,73 @@ pub type Session {
   foresight: Foresight,
   pub readonly has_left: Bool = false,
 }
+  claim is_fair(@level, @game)
+  // Undo can go back over every move since the start of the ring.
+  claim @past.size == @game.moves
+  claim every moves, earlier in @past { is_fair(@level, earlier.0) and earlier.0.moves == moves }
+
+// Whether the game began with this level's ring, and Uncle has served as well as he can.
+spec fn is_fair(level: Level, game: Game) -> Bool {
+  game.start == level.ring()
+    and if game.stage is :your_go(serving) { uncle.is_his_choice(game.ring, serving) }
+}
+
+// Whether `after` is one turn on from `before`, and is ready for your next move unless it's over.
+spec fn is_played(before: Session, move: Move, after: Session) -> Bool {
+  :your_go(serving) = before.game.stage else return false
+  outcome = turn.play(before.game.ring, serving, move)
+  after.level == before.level
+    and after.past == before.past + [(before.game, before.favorite)]
+    and after.game.ring == outcome.ring
+    and match after.game.stage {
+      :your_go(_) => outcome.winner is none
+      :over(winner, _) => outcome.winner == winner
+      :uncles_go => false
+    }
+}
+
+spec fn is_at_start(session: Session, level: Level) -> Bool {
+  session.level == level
+    and session.game.ring == level.ring()
+    and session.game.moves == 0
+    and session.game.stage is :your_go(_)
+}
+
+spec fn is_allowed(session: Session, asked: Command) -> Bool {
+  stage = session.game.stage
+  match asked {
+    :nudge(bowl) => stage is :your_go(_) and stage.puris_in(bowl) > 0
+    :swap(one, other) => stage is :your_go(_) and (one - other).abs() is 1 | 4
+    :hint | :peek => stage is :your_go(_)
+    :undo => session.game.moves > 0
+    :next_ring => session.level.number() < Level.all.size
+    :again | :choose_ring(_) | :list_rings | :board | :help | :quit => true
+  }
+}
+
+spec fn is_obeyed(before: Session, asked: Command, after: Session) -> Bool {
+  match asked {
+    :nudge(bowl) => {
+      is_first = before.game.stage is :your_go(serving) and serving.first == bowl
+      is_played(before, :nudge(if is_first { :first } else { :second }), after)
+    }
+    :swap(one, other) =>
+      is_played(before, :swap(if (one + 1) % 5 == other { one } else { other }), after)
+    :undo =>
+      before.past == after.past + [(after.game, after.favorite)] and after.level == before.level
+    :again => is_at_start(after, before.level)
+    :next_ring =>
+      is_at_start(after, after.level) and after.level.number() == before.level.number() + 1
+    :choose_ring(level) => is_at_start(after, level)
+    :hint | :peek | :list_rings | :board | :help | :quit =>
+      after.level == before.level and after.game == before.game and after.past == before.past
+  }
+}
 
 // Returns the session and its opening lines.
 pub fn start(level: Level) -> (Session, List<Text>) uses nothing {
+  claim is_at_start(result.0, level)
+
   game = Game.new(level.ring())
   var session = Session { level, game, foresight: Foresight.new() }
   lines = session.begin(level)
@@ -37,6 +101,12 @@ pub fn Session.respond(edit self, line: Str) -> List<Text> uses nothing {
 fn Session.obey(edit self, line: Str) -> List<Text> {
   // A line that's refused costs nothing.
   claim if fails { identical(self, old self) }
+
+  // A command that's understood is refused only if it isn't allowed, and otherwise does what it
+  // says.
+  claim if command.parse(line, old @game.ring) returns asked {
+    if is_allowed(old self, asked) { succeeds and is_obeyed(old self, asked, self) } else { fails }
+  }
 
   match command.parse(line, @game.ring) {
     :nudge(bowl) => @play(command.nudge_from(bowl, @serving()))
@@ -63,6 +133,8 @@ fn Session.serving(self) -> Serving {
 }
 
 fn Session.begin(edit self, level: Level) -> List<Text> {
+  claim is_at_start(self, level)
+
   @level = level
   @game = Game.new(level.ring())
   @favorite = none
@@ -75,6 +147,9 @@ fn Session.begin(edit self, level: Level) -> List<Text> {
 }
 
 fn Session.serve(edit self) -> List<Text> {
+  claim @game.stage is :your_go(_) and @game.ring == old @game.ring
+  claim @level == old @level and @past == old @past
+
   plan = uncle.plan(edit @foresight, @game.ring)
   @game.serve(plan.serving)
   words = fuss.while_serving(@level, @game, plan, @favorite)
@@ -84,6 +159,8 @@ fn Session.serve(edit self) -> List<Text> {
 
 fn Session.play(edit self, move: Move) -> List<Text> {
   claim if fails { identical(self, old self) }
+  claim succeeds == (old @game.stage is :your_go(_))
+  claim if succeeds { is_played(old self, move, self) }
 
   serving = @serving()
   before = @game.ring

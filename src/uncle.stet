@@ -49,19 +49,25 @@ spec fn rank(ring: Ring, serving: Serving) -> (Int, Int, Int, Int) {
   )
 }
 
+// Whether no serving is better, and none that's as good ranks before it. No two servings rank the
+// same, so the ring alone settles which one this is.
+pub spec fn is_his_choice(ring: Ring, chosen: Serving) -> Bool {
+  opaque
+
+  every other: Serving {
+    is_no_worse = every later in 0..7 { is_as_good(ring, chosen, other, later) }
+    is_no_better = every later in 0..7 { is_as_good(ring, other, chosen, later) }
+    is_no_worse and if is_no_better { rank(ring, chosen) <= rank(ring, other) }
+  }
+}
+
 // He wins as soon as he can, and otherwise holds you off for as long as he can.
 pub fn plan(edit foresight: Foresight, ring: Ring) -> Plan {
   claim every later in 0..7 {
     every other: Serving { is_as_good(ring, result.serving, other, later) }
   }
 
-  // No two servings rank the same, so the ring alone settles which he takes.
-  claim every other: Serving {
-    if every later in 0..7 { is_as_good(ring, other, result.serving, later) } {
-      rank(ring, result.serving) <= rank(ring, other)
-    }
-  }
-
+  claim is_his_choice(ring, result.serving)
   claim (result.favorite == :you) == is_forced(:you, ring, 7)
   claim (result.favorite == :uncle) == is_forced(:uncle, ring, 7)
 
