@@ -64,10 +64,11 @@ eats it, and is busy for as many turns as that friend's "chews" number.
   then takes the lowest bowls. So the ring alone settles his serving, and it's the one that you
   face in every game, even after an undo.
 - A hinted move wins in as many moves as the hint counts, whatever Uncle does, and no move is sure
-  to win sooner. A hint never says that it's too late while you can still force a win.
+  to win sooner. A hint says that it's too late exactly when Uncle can force a win within ten
+  turns, and so never while you can still force one.
 
 ## What's only tested
-- In every game that can be played against this Uncle, a hint has an answer, and play goes in circles
-  only if you keep passing up a sure win.
+- In every game that can be played against this Uncle, a hint has an answer, you never win after it
+  has said that it's too late, and play goes in circles only if you keep passing up a sure win.
 - Nothing is hidden: changing any friend, or the serving, changes the printed board.
 - Reading commands, and all of the wording, including that of hints.

@@ -1,7 +1,7 @@
 // Hints for the player.
-import ./foresight { Foresight, is_forced_after_move, is_forced_after_serving }
+import ./foresight { Foresight, is_forced_after_move, is_forced_after_serving, only_one_side_wins }
 import ./ring { Ring }
-import ./turn { Move, Serving, all_moves }
+import ./turn { Move, Serving, all_moves, no_choice_is_left_out }
 
 // How many moves a hint looks ahead. That's enough to settle any game from the starting rings.
 pub const reach = 10
@@ -19,12 +19,32 @@ pub fn advise(edit foresight: Foresight, ring: Ring, serving: Serving) -> Advice
     :unclear => every later in 0..10 { not is_forced_after_serving(:you, ring, serving, later) }
   }
 
+  // It says that Uncle has you exactly when he can force a win within its reach.
+  claim (result == :too_late) == is_forced_after_serving(:uncle, ring, serving, 9)
+
   for later in 0..reach {
-    for move in all_moves {
+    invariant every sooner in 0..later {
+      not is_forced_after_serving(:you, ring, serving, sooner)
+        and not is_forced_after_serving(:uncle, ring, serving, sooner)
+    }
+
+    for at, move in all_moves {
+      invariant every tried in all_moves[..at] {
+        not is_forced_after_move(:you, ring, serving, tried, later)
+      }
+
       if foresight.wins_after_move(:you, ring, serving, move, u8(later)) {
+        prove is_forced_after_serving(:you, ring, serving, later)
+        proof only_one_side_wins(ring, serving, later, 9)
         return :winning(move, later + 1)
       }
     }
+
+    prove every move: Move { not is_forced_after_move(:you, ring, serving, move, later) } by {
+      no_choice_is_left_out(serving, move)
+    }
+
+    prove not is_forced_after_serving(:you, ring, serving, later)
 
     if foresight.wins_after_serving(:uncle, ring, serving, u8(later)) { return :too_late }
   }

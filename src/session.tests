@@ -32,6 +32,36 @@ test "peek lists each different move once, and costs nothing" {
   expect session.game == before
 }
 
+fn after_typing(level: Level, lines: [Str]) -> Session {
+  var (session, _) = start(level)
+  for line in lines { _ = session.respond(line) }
+  session
+}
+
+test "peek says which move wins, and that the others don't" {
+  var session = after_typing(:after_school, ["swap 5 1", "swap 1 2"])
+  expect session.respond("peek") == [
+    "  nudge 1   feeds UNCLE: you win!",
+    "  swap 1 2  feeds Meera and Farhan: 4 of 5 mouths busy",
+    "  swap 2 3  feeds Meera and Farhan: 4 of 5 mouths busy",
+    "  swap 3 4  feeds Meera and Farhan: 4 of 5 mouths busy",
+    "  swap 4 5  feeds Meera and Farhan: 4 of 5 mouths busy",
+    "  swap 5 1  feeds Chintu and Farhan: 4 of 5 mouths busy",
+  ]
+}
+
+test "peek says that a move loses, and leaves out a puri that wouldn't set off" {
+  var session = after_typing(:office_crowd, ["swap 1 2", "swap 1 2", "swap 1 2"])
+  expect session.respond("peek") == [
+    "  nudge 1   feeds Meera and Gita: everyone is full, and Uncle wins",
+    "  swap 1 2  feeds Gita: everyone is full, and Uncle wins",
+    "  swap 2 3  feeds Gita: everyone is full, and Uncle wins",
+    "  swap 3 4  feeds Gita: everyone is full, and Uncle wins",
+    "  swap 4 5  feeds Gita: everyone is full, and Uncle wins",
+    "  swap 5 1  feeds Zoya and Gita: everyone is full, and Uncle wins",
+  ]
+}
+
 fn follow_hint(edit session: Session) -> Text {
   hinted = say(edit session, "hint").trim_prefix("Psst: ").cut('.').0
   say(edit session, hinted)
@@ -42,6 +72,27 @@ test "typing what the hints say wins, and Uncle holds out for the whole of par" 
   var (session, _) = start(level)
   for _ in 1..level.par { _ = follow_hint(edit session) }
   expect follow_hint(edit session).contains("YOU WIN, in {level.par} moves")
+}
+
+test "a hint counts down the moves that the win still takes" {
+  level = each(Level.all)
+  var (session, opening) = start(level)
+  expect opening[1] == "It can be won in {level.par} moves, whatever Uncle does."
+  for left in reverse 2..=Int(level.par) {
+    expect say(edit session, "hint").ends_with(". You can win in {left} moves, counting that one.")
+    _ = follow_hint(edit session)
+  }
+
+  expect say(edit session, "hint").ends_with(". Now!")
+  expect follow_hint(edit session).contains("YOU WIN")
+}
+
+test "a hint says when it's too late, and helps again after an undo" {
+  var (session, _) = start(:office_crowd)
+  _ = session.respond("swap 1 2")
+  expect say(edit session, "hint") == "Psst: he has you now, whatever you do. Try undo, or again."
+  _ = session.respond("undo")
+  expect say(edit session, "hint") == "Psst: nudge 4. You can win in 4 moves, counting that one."
 }
 
 test "undo takes back even the last move, and the same move then gets the same answer" {

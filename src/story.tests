@@ -30,3 +30,8 @@ test "the winning puri goes through every hand" {
     "  Bowl 4: Gita > Dadi > Chintu > Meera > Farhan > UNCLE!",
   ]
 }
+
+test "a summary names the friend who eats before the other puri goes round" {
+  turn = play(ring_of([0, 2, 2, 2, 2]), Serving { first: 0, second: 0 }, :swap(2))
+  expect summarize(turn) == "feeds Chintu and UNCLE: you win!"
+}

@@ -50,6 +50,7 @@ fn explore(
   ring: Ring,
   edit is_finished: Map<Ring, Bool>,
   edit winners: Set<Side>,
+  edit too_late: Set<Ring>,
 ) {
   if is_finished.get(ring) is some(finished) {
     expect finished or foresight.wins(:you, ring, advice.reach)
@@ -58,22 +59,30 @@ fn explore(
 
   is_finished[ring] = false
   serving = plan(edit foresight, ring).serving
-  expect advice.advise(edit foresight, ring, serving) is not :unclear
+  hint = advice.advise(edit foresight, ring, serving)
+  expect hint is not :unclear
+  if hint is :too_late { too_late.add(ring) }
   for move in all_moves {
     turn = play(ring, serving, move)
     if turn.winner is some(winner) {
       winners.add(winner)
     } else {
-      explore(edit foresight, turn.ring, edit is_finished, edit winners)
+      explore(edit foresight, turn.ring, edit is_finished, edit winners, edit too_late)
+    }
+
+    // A hint looks further than he does, so it could announce a win of his that he then lets slip.
+    if hint is :too_late {
+      expect if turn.winner is some(winner) { winner == :uncle } else { too_late.has(turn.ring) }
     }
   }
 
   is_finished[ring] = true
 }
 
-test "no stalemates, a hint is never stumped, and either side can win each ring" {
+test "no stalemates, a hint is never stumped or gives up too soon, and either side can win each ring" {
   set_time_limit(300s)
   var foresight = Foresight.new(), is_finished = Map<Ring, Bool>(), winners = Set<Side>()
-  explore(edit foresight, each(Level.all).ring(), edit is_finished, edit winners)
+  var too_late = Set<Ring>()
+  explore(edit foresight, each(Level.all).ring(), edit is_finished, edit winners, edit too_late)
   expect winners.size == 2
 }
