@@ -14,6 +14,30 @@ test parsed {
   "Quit"       => :quit
 }
 
+test "a command can be in any case, and some can be cut to a letter" {
+  (word, asked) = each(
+    ("peek", Command.peek),
+    ("hint", :hint),
+    ("undo", :undo),
+    ("board", :board),
+    ("quit", :quit),
+  )
+  expect parsed(each(word, word[..1], word.upper_ascii(), word[..1].upper_ascii())) == asked
+}
+
+test "a friend is named by where they stand now" {
+  var ring = ring_of([0; 5])
+  ring.friends.swap(0, 4)
+  expect parse("swap chintu g", ring) == :swap(4, 3)
+  expect parse("nudge D", ring) == :nudge(0)
+}
+
+test "neighbors can be named in either order" {
+  place = each(0..5)
+  expect swap_between(place, (place + 1) % 5) == :swap(place)
+  expect swap_between((place + 1) % 5, place) == :swap(place)
+}
+
 test "a line that makes no sense is refused" {
   expect parsed(each("eat", "quit now", "3", "पानी पूरी")) fails :unknown_command
   expect parsed(

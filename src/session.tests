@@ -19,6 +19,13 @@ test "careless play fills everyone up, and then no more moves are taken" {
   expect say(edit session, "swap 1 2") == Mistake.game_over.message
 }
 
+test "the prompt counts the moves, and offers a nudge for each bowl that has a puri" {
+  swapping = "or swap two neighbors, as in swap 1 2."
+  var session = after_typing(:wedding_party, ["n 2"])
+  expect session.respond("").last() == "Move 2: nudge 1, {swapping}"
+  expect session.respond("s 5 1").last() == "Move 3: nudge 1, nudge 5, {swapping}"
+}
+
 test "peek lists each different move once, and costs nothing" {
   var (session, _) = start(:after_school)
   before = session.game

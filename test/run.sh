@@ -26,5 +26,11 @@ expect_text 'Move 1:'
 yes "$(printf 'swap 1 2\nhint\nundo')" | head -n 30000 | "$PROGRAM" 5 | tail -n 1 > out
 expect_text 'Move 1:'
 
+# A folder can be opened as the input, but not read.
+status=0
+"$PROGRAM" < . > /dev/null 2> out || status=$?
+[ "$status" = 1 ] || { echo "unreadable input exited with $status"; exit 1; }
+expect_text 'uncle: '
+
 "$PROGRAM" --help > out
 expect_text usage
