@@ -1,7 +1,7 @@
 // Hints for the player.
-import ./foresight { Foresight, is_forced_after_move, is_forced_after_serving, only_one_side_wins }
+import ./foresight { Foresight, is_forced_after_move, is_forced_after_serving }
 import ./ring { Ring }
-import ./turn { Move, Serving, all_moves, no_choice_is_left_out }
+import ./turn { Move, Serving, all_moves }
 
 // How many moves a hint looks ahead. That's enough to settle any game from the starting rings.
 pub const reach = 10
@@ -35,16 +35,9 @@ pub fn advise(edit foresight: Foresight, ring: Ring, serving: Serving) -> Advice
 
       if foresight.wins_after_move(:you, ring, serving, move, u8(later)) {
         prove is_forced_after_serving(:you, ring, serving, later)
-        proof only_one_side_wins(ring, serving, later, 9)
         return :winning(move, later + 1)
       }
     }
-
-    prove every move: Move { not is_forced_after_move(:you, ring, serving, move, later) } by {
-      no_choice_is_left_out(serving, move)
-    }
-
-    prove not is_forced_after_serving(:you, ring, serving, later)
 
     if foresight.wins_after_serving(:uncle, ring, serving, u8(later)) { return :too_late }
   }

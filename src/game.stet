@@ -126,8 +126,30 @@ pub fn Game.make_move(edit self, move: Move) -> Turn {
 
   :your_go(serving) = @stage else panic("it's your go")
   turn = play(@ring, serving, move)
+
+  // Only a swap moves anyone, so nobody comes to stand in two places.
+  prove every place in 0..5 {
+    turn.ring.friends[place].person == first_ring(@ring, move).friends[place].person
+  }
+
+  prove if has_five_people(@ring) { has_five_people(first_ring(@ring, move)) }
+  prove if has_five_people(@ring) { has_five_people(turn.ring) }
+
   if turn.trip.eaten_at() is some(place) { @eaters.push(turn.ring.friends[place].person) }
   if turn.next_trip?.eaten_at() is some(place) { @eaters.push(turn.ring.friends[place].person) }
+
+  // Each friend's appetite agreed with their count where they stood once the move was made.
+  prove if has_five_people(@start) {
+    appetites_agree(@start, first_ring(@ring, move), old @eaters)
+  }
+
+  prove if has_five_people(@start) {
+    every place in 0..5 {
+      was = first_ring(@ring, move).friends[place]
+      eaten = @eaters.count_of(was.person) - (old @eaters).count_of(was.person)
+      eaten >= 0 and turn.ring.friends[place].appetite == max(Int(was.appetite) - eaten, 0)
+    }
+  }
 
   leftover: Place? = if turn.next_trip is none { serving.in_order(move).1 } else { none }
   @stage = if turn.winner is some(winner) { :over(winner, leftover) } else { :uncles_go }

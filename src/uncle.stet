@@ -140,6 +140,7 @@ fn score(
 
   var winning_replies = 0, appetite_left = 0
   for at, move in all_moves {
+    // The score so far is the rank over the moves that have been tried.
     invariant winning_replies == quick_wins(ring, serving, all_moves[..at])
     invariant appetite_left == hunger_left(ring, serving, all_moves[..at])
 
