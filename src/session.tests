@@ -107,6 +107,23 @@ test "a hint says when it's too late, and helps again after an undo" {
   expect say(edit session, "hint") == "Psst: nudge 4. You can win in 4 moves, counting that one."
 }
 
+test "he crows at the move that lets your win slip, and not before or after" {
+  var (session, opening) = start(:office_crowd)
+  expect opening.any(line => line.contains("More tamarind for Meera"))
+  expect say(edit session, "swap 1 2").contains("Such a clever plan!")
+  expect say(edit session, "swap 1 2").contains("Nearly done, beta.")
+}
+
+test "he sits down only if you win, and next is offered only if there's another ring" {
+  level = each(Level.all)
+  won = audit_game(level, level.par, [])
+  expect won.contains("sits down") and not won.contains("washing up")
+  expect won.contains("Type next for a harder ring") == (level != :closing_time)
+
+  lost = audit_game(level, 0, [Move.swap(1); 12])
+  expect lost.contains("washing up") and not lost.contains("sits down")
+}
+
 test "undo takes back even the last move, and the same move then gets the same answer" {
   var (session, _) = start(:office_crowd)
   while session.game.stage is :your_go(_) {
