@@ -43,34 +43,43 @@ eats it, and is busy for as many turns as that friend's "chews" number.
 ## What's proved
 - A puri passes exactly the friends who are chewing, up to the first who isn't. That friend eats it,
   and it changes nobody else. It reaches Uncle exactly when all five are chewing.
-- In a swap, just those two neighbors trade places, then the chewing goes by, and then the puris set
-  off, lower bowl first. In a nudge, that puri goes first, then the chewing, and then the other. Each
-  puri meets the ring as the step before left it, and the turn changes nothing else.
+- After a swap, just those two neighbors trade places, the chewing goes by, and the puris set off,
+  lower bowl first. After a nudge, that puri goes first, then the chewing, and then the other puri.
+  Each puri meets the ring as the step before left it, and the turn changes nothing else.
 - You win exactly when a puri passes all five. Uncle wins exactly when everyone is full first.
 - The number of puris served always equals those in bowls, in friends and in Uncle, and is two for
   each move that you get. A bowl loses only the puris that set off from it, so a leftover one is
   where Uncle served it.
-- Each puri is counted against the friend that it stopped at. In a ring of five different people,
-  each one's appetite has fallen by just that count, until they're full.
-- A line that the game refuses changes nothing. A command that it has understood is refused only if
-  it isn't allowed. A nudge or a swap plays that one turn, undo restores the game as it was a move
-  ago, again, next and ring start the right ring, and no other command touches the game.
+- Each puri is counted against the friend that it stopped at, and each friend's appetite has fallen
+  by just that count, until they're full.
+- A line that the game refuses changes nothing, and a command that it has understood is refused
+  only if it isn't allowed. A nudge or a swap plays that one turn. Undo restores the game as it was
+  a move ago, as far back as the start. `again`, `next` and `ring` start the right ring. No other
+  command touches the game.
 - The search for forced wins gives the right answer, over every serving and every move.
 - Each starting ring has five different people, all hungry. It can be won against any play, in the
-  number of moves that it announces and no fewer. That last part is computed: the build runs the
-  proved search on every ring, and `stet prove` fails unless all of them pass.
+  number of moves that it announces and no fewer (but see below for how that's shown).
 - No other serving would let Uncle force a win sooner, or hold off yours longer, within seven turns.
   Among equally good ones, he leaves you the fewest quick wins, then fills people up the most, and
-  then takes the lowest bowls. So the ring alone settles his serving, and it's the one that you
+  then takes the lowest bowls. So the ring alone settles his serving, and that's the one that you
   face in every game, even after an undo.
 - A hinted move wins in as many moves as the hint counts, whatever Uncle does, and no move is sure
   to win sooner. A hint says that it's too late exactly when Uncle can force a win within ten
   turns, and so never while you can still force one.
 
+## Where the proofs stop
+- They begin once a line has been read as a command, and end at the game's state and the hint's
+  answer. Nothing that's printed is proved.
+- That the rings can be won is computed. The build runs the proved search on every ring, which is
+  why stet calls `won_in_par` slow, and `stet prove` fails unless all of them pass. The prover sees
+  only the list of those that passed, so the one line in src/levels.stet that makes it is trusted.
+- They cover the calls that return. Only playing a turn is proved never to panic or loop forever.
+
 ## What's only tested
 - In every game that can be played against this Uncle, a hint has an answer, you never win after it
   has said that it's too late, and play goes in circles only if you keep passing up a sure win.
-- The printed bowls, appetites, "had" counts and tally agree with a count kept from the printed story
-  of each turn, in games that are won, lost or played at random.
+- The printed bowls, appetites, "had" counts and tally agree with a count that's kept from the
+  printed story of each turn, in games that are won, lost or played at random.
 - Nothing is hidden: changing any friend, or the serving, changes the printed board.
-- Reading commands, and all of the wording, including that of hints.
+- What hints and peek print, including the number of moves, "too late", and moves that end the game.
+- Reading commands, the exit codes, and the wording, including which of his lines Uncle says.
