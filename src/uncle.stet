@@ -140,8 +140,10 @@ fn score(
 
   var winning_replies = 0, appetite_left = 0
   for at, move in all_moves {
-    // The score so far is the rank over the moves that have been tried.
+    // So far, it has counted the quick wins among the moves that have been tried,
     invariant winning_replies == quick_wins(ring, serving, all_moves[..at])
+
+    // and added up the hunger that those moves leave.
     invariant appetite_left == hunger_left(ring, serving, all_moves[..at])
 
     // Two puris in one bowl make the same nudge, which is only one way to win.
