@@ -114,6 +114,14 @@ test "he crows at the move that lets your win slip, and not before or after" {
   expect say(edit session, "swap 1 2").contains("Nearly done, beta.")
 }
 
+test "he doesn't crow over a win that's only too slow for him to see, but does once it's gone" {
+  var session = after_typing(:wedding_party, ["swap 2 3", "swap 1 2"])
+  expect say(edit session, "nudge 1").contains("Extra spicy, Zoya.")
+  expect say(edit session, "hint").contains("You can win in 8 moves")
+  expect say(edit session, "swap 1 2").contains("Such a clever plan!")
+  expect say(edit session, "hint").contains("he has you now")
+}
+
 test "he sits down only if you win, and next is offered only if there's another ring" {
   level = each(Level.all)
   won = audit_game(level, level.par, [])
