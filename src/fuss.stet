@@ -1,5 +1,6 @@
 // What Uncle says. It follows from the game so far, so a replay gets the same words.
 import unicode/wrapping
+import ./foresight { is_forced }
 import ./game { Game }
 import ./levels { Level }
 import ./ring { Person }
@@ -13,6 +14,13 @@ type Mood =
   | cornered  // every mouth is busy
 
 fn mood(game: Game, favorite: Side?, last_favorite: Side?) -> Mood {
+  proved require if favorite == :uncle { is_forced(:uncle, game.ring, 7) }
+
+  // He never crows while you could still be sure to win, however slowly.
+  claim if result is :foiling | :content {
+    every turns: Size { not is_forced(:you, game.ring, turns) }
+  }
+
   if game.ring.is_all_chewing() { return :cornered }
   if favorite == :you { return :busy }
   if last_favorite == :you { :foiling } else { :content }
@@ -99,6 +107,8 @@ fn spoken(words: Str) -> List<Text> { paragraph("\"{words}\"").map(line => "  {l
 
 // `last_favorite` is the side that he favored a turn ago.
 pub fn while_serving(level: Level, game: Game, plan: Plan, last_favorite: Side?) -> List<Text> {
+  proved require if plan.favorite == :uncle { is_forced(:uncle, game.ring, 7) }
+
   cue = Int(level) + game.moves
   match mood(game, plan.favorite, last_favorite) {
     :busy => spoken(offer(game, plan, cue))
