@@ -66,10 +66,11 @@ eats it, and is busy for as many turns as that friend's "chews" number.
 - A hinted move wins in as many moves as the hint counts, whatever Uncle does, and no move is sure
   to win sooner. A hint says that it's too late exactly when Uncle can force a win within ten
   turns, and so never while you can still force one.
+- Uncle is never in the mood to crow while you can still force a win, however slow.
 
 ## Where the proofs stop
-- They begin once a line has been read as a command, and end at the game's state and the hint's
-  answer. Nothing that's printed is proved.
+- They begin once a line has been read as a command, and end at the game's state, the hint's
+  answer and Uncle's mood. Nothing that's printed is proved.
 - That the rings can be won is computed. The build runs the proved search on every ring, which is
   why stet calls `won_in_par` slow, and `stet prove` fails unless all of them pass. The prover sees
   only the list of those that passed, so the one line in src/levels.stet that makes it is trusted.

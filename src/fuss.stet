@@ -9,8 +9,8 @@ import ./uncle { Plan }
 
 type Mood =
   | busy      // he has nothing to crow about
-  | foiling   // your last move let the win slip, as far as he can see
-  | content   // it slipped earlier
+  | foiling   // he has just seen that he can force a win
+  | content   // he saw it earlier
   | cornered  // every mouth is busy
 
 fn mood(game: Game, favorite: Side?, last_favorite: Side?) -> Mood {
@@ -22,8 +22,8 @@ fn mood(game: Game, favorite: Side?, last_favorite: Side?) -> Mood {
   }
 
   if game.ring.is_all_chewing() { return :cornered }
-  if favorite == :you { return :busy }
-  if last_favorite == :you { :foiling } else { :content }
+  if favorite != :uncle { return :busy }
+  if last_favorite == :uncle { :content } else { :foiling }
 }
 
 const foiling_lines: List<Str> = [

@@ -10,7 +10,9 @@ fn said(chewing: u8, appetite: u8, favorite: Side?, last_favorite: Side?) -> Tex
 test "what he says fits how the game stands" {
   expect said(0, 1, :you, :you).starts_with("\"Chintu, do you chew")
   expect said(0, 0, :you, :you).starts_with("\"Full, Chintu?")
+  expect said(0, 1, none, :you).starts_with("\"Chintu, do you chew")
   expect said(0, 1, :uncle, :you).starts_with("\"Arre, was that one meant for me?")
+  expect said(0, 1, :uncle, none).starts_with("\"Arre, was that one meant for me?")
   expect said(0, 1, :uncle, :uncle).starts_with("\"I'll eat later")
   expect said(1, 1, :you, :you).starts_with("\"Nobody? Not one mouth?")
 }
