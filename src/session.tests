@@ -132,6 +132,12 @@ test "he sits down only if you win, and next is offered only if there's another 
   expect lost.contains("washing up") and not lost.contains("sits down")
 }
 
+test "after the last ring, a move that comes too late isn't answered with an offer of next" {
+  var (session, _) = start(:closing_time)
+  while session.game.stage is :your_go(_) { _ = follow_hint(edit session) }
+  expect not say(edit session, "nudge 1").contains("next")
+}
+
 test "undo takes back even the last move, and the same move then gets the same answer" {
   var (session, _) = start(:office_crowd)
   while session.game.stage is :your_go(_) {
