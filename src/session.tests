@@ -138,6 +138,40 @@ test "after the last ring, a move that comes too late isn't answered with an off
   expect not say(edit session, "nudge 1").contains("next")
 }
 
+// The one-word commands in a line's advice, such as "Try undo, or again."
+fn offered(line: Str, session: Session) -> List<Text> {
+  advice = line.cut_text("Try ").1 else line.cut_text("Type ").1 else return []
+  advice.words().filter_map(word => {
+    bare = word.trim_chars(ascii_set(",."))
+    _ = command.parse(bare, session.game.ring) catch _ { return none }
+    Text(bare)
+  })
+}
+
+test "any command that the game suggests is taken, all through a game that's won or lost" {
+  var (session, _) = start(each(Level.all))
+  is_careful = each(true, false)
+  var offers = 0
+  loop {
+    for typed in ["board", "hint", "peek", "nudge 3", "swap 1 3", "ring 6", "dance"] {
+      var asking = copy session
+      for word in asking.respond(typed).flat_map(line => offered(line, asking)) {
+        var trying = copy asking
+        _ = trying.obey(word) catch _ {
+          panic("{typed} led to an offer of {word}, which is refused")
+        }
+
+        offers += 1
+      }
+    }
+
+    if session.game.stage is :over(_, _) { break }
+    _ = if is_careful { follow_hint(edit session) } else { say(edit session, "swap 2 3") }
+  }
+
+  expect offers > 0
+}
+
 test "undo takes back even the last move, and the same move then gets the same answer" {
   var (session, _) = start(:office_crowd)
   while session.game.stage is :your_go(_) {
