@@ -52,10 +52,10 @@ eats it, and is busy for as many turns as that friend's "chews" number.
   where Uncle served it.
 - Each puri is counted against the friend that it stopped at, and each friend's appetite has fallen
   by just that count, until they're full.
-- A line that the game refuses changes nothing, and a command that it has understood is refused
-  only if it isn't allowed. A nudge or a swap plays that one turn. Undo restores the game as it was
-  a move ago, as far back as the start. `again`, `next` and `ring` start the right ring. No other
-  command touches the game.
+- A line that the game doesn't understand, or that isn't allowed, changes nothing. Any other is
+  obeyed. A nudge or a swap plays that one turn. Undo restores the game as it was a move ago, as far
+  back as the start. `again`, `next` and `ring` start the right ring. No other command touches the
+  game, and only `quit` ends the visit.
 - The search for forced wins gives the right answer, over every serving and every move.
 - Each starting ring has five different people, all hungry. It can be won against any play, in the
   number of moves that it announces and no fewer (but see below for how that's shown).

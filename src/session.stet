@@ -65,6 +65,9 @@ spec fn is_allowed(session: Session, asked: Command) -> Bool {
 }
 
 spec fn is_obeyed(before: Session, asked: Command, after: Session) -> Bool {
+  // You leave by quitting, and in no other way.
+  if after.has_left != (before.has_left or asked == :quit) { return false }
+
   match asked {
     :nudge(bowl) => {
       is_first = before.game.stage is :your_go(serving) and serving.first == bowl
@@ -85,7 +88,7 @@ spec fn is_obeyed(before: Session, asked: Command, after: Session) -> Bool {
 
 // Returns the session and its opening lines.
 pub fn start(level: Level) -> (Session, List<Text>) uses nothing {
-  claim is_at_start(result.0, level)
+  claim is_at_start(result.0, level) and not result.0.has_left
 
   game = Game.new(level.ring())
   var session = Session { level, game, foresight: Foresight.new() }
@@ -95,6 +98,13 @@ pub fn start(level: Level) -> (Session, List<Text>) uses nothing {
 
 // With no ports, neither luck nor the clock can come into the game.
 pub fn Session.respond(edit self, line: Str) -> List<Text> uses nothing {
+  // A line changes nothing unless it's a command that's allowed, and then it does what it says.
+  claim if command.parse(line, old @game.ring) returns asked and is_allowed(old self, asked) {
+    is_obeyed(old self, asked, self)
+  } else {
+    identical(self, old self)
+  }
+
   @obey(line) catch mistake { [mistake.message] }
 }
 
@@ -102,10 +112,12 @@ fn Session.obey(edit self, line: Str) -> List<Text> {
   // A line that's refused costs nothing.
   claim if fails { identical(self, old self) }
 
-  // A command that's understood is refused only if it isn't allowed, and otherwise does what it
+  // A line is refused only if it isn't understood or isn't allowed, and otherwise does what it
   // says.
   claim if command.parse(line, old @game.ring) returns asked {
     if is_allowed(old self, asked) { succeeds and is_obeyed(old self, asked, self) } else { fails }
+  } else {
+    fails
   }
 
   match command.parse(line, @game.ring) {
@@ -133,7 +145,7 @@ fn Session.serving(self) -> Serving {
 }
 
 fn Session.begin(edit self, level: Level) -> List<Text> {
-  claim is_at_start(self, level)
+  claim is_at_start(self, level) and @has_left == old @has_left
 
   @level = level
   @game = Game.new(level.ring())
