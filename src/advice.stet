@@ -12,7 +12,8 @@ pub type Advice = winning(move: Move, moves: Int) | too_late | unclear
 pub fn advise(edit foresight: Foresight, ring: Ring, serving: Serving) -> Advice {
   claim match result {
     // The move wins whatever Uncle does, and no move is sure to win sooner.
-    :winning(move, moves) => is_forced_after_move(:you, ring, serving, move, moves - 1)
+    :winning(move, moves) => 1 <= moves <= 10
+      and is_forced_after_move(:you, ring, serving, move, moves - 1)
       and every later in 0..moves - 1 { not is_forced_after_serving(:you, ring, serving, later) }
     // It never gives up on a game that you could still be sure to win, however slowly.
     :too_late => every later: Size { not is_forced_after_serving(:you, ring, serving, later) }
