@@ -82,6 +82,7 @@ eats it, and is busy for as many turns as that friend's "chews" number.
 - The printed bowls, appetites, "had" counts and tally agree with a count that's kept from the
   printed story of each turn, in games that are won, lost or played at random.
 - Nothing is hidden: changing any friend, or the serving, changes the printed board.
-- What hints and peek print, including the number of moves, "too late", and moves that end the game.
+- What hints and peek print, including the number of moves, "too late", "no sure win", and moves
+  that end the game.
 - A one-word command that the game suggests is one that it takes.
 - Reading commands, the exit codes, and the wording, including which of his lines Uncle says.

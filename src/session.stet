@@ -1,5 +1,5 @@
 // A visit to the cart. It takes the player's lines and returns the lines to print.
-import ./advice
+import ./advice { Advice }
 import ./board
 import ./command { Command, Mistake }
 import ./foresight { Foresight }
@@ -201,7 +201,11 @@ fn Session.hint(edit self) -> Text {
   claim if fails { identical(self, old self) }
 
   serving = @serving()
-  match advice.advise(edit @foresight, @game.ring, serving) {
+  tell_hint(advice.advise(edit @foresight, @game.ring, serving), serving)
+}
+
+fn tell_hint(found: Advice, serving: Serving) -> Text {
+  match found {
     :winning(move, 1) => "Psst: {command.spell(move, serving)}. Now!"
     :winning(move, moves) =>
       "Psst: {command.spell(move, serving)}. You can win in {moves} moves, counting that one."

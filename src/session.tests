@@ -1,5 +1,5 @@
 import ./helpers { bowls_on }
-import ./ring { Person, Place }
+import ./ring { Friend, Person, Place, Ring }
 
 fn say(edit session: Session, line: Str) -> Text { session.respond(line).join("\n") }
 
@@ -105,6 +105,16 @@ test "a hint says when it's too late, and helps again after an undo" {
   expect say(edit session, "hint") == "Psst: he has you now, whatever you do. Try undo, or again."
   _ = session.respond("undo")
   expect say(edit session, "hint") == "Psst: nudge 4. You can win in 4 moves, counting that one."
+}
+
+// No starting ring leads here. These five swallow too fast for you, and one is too hungry for him.
+test "a hint says so when it can't see who wins" {
+  var friends = [Friend { person: :chintu, appetite: 0 }; 5]
+  friends[0].appetite = 21
+  var foresight = Foresight.new()
+  serving = Serving { first: 0, second: 0 }
+  expect tell_hint(advice.advise(edit foresight, Ring { friends }, serving), serving)
+    == "Psst: there's no sure win in the next 10 moves."
 }
 
 test "he crows at the move that lets your win slip, and not before or after" {
