@@ -28,7 +28,7 @@ The brief leaves these open. Each has the answer that the program gives today.
   fills people up the most, added up over a nudge of each puri and the five swaps, and then the one
   with the lowest bowls. The same moves always get the same servings and words.
 - Uncle crows over a foiled plan once, when he first sees that he can force a win, and never while
-  you can still force one. A hint looks further than he does, so it may know a turn before him.
+  you can still force one. A hint looks further than he does, so it may know before him.
 - Commands and names can be in any case. A name can be cut down to its first letter, and so can
   nudge, swap, peek, hint, undo, board and quit. An empty line shows the board again.
 - Undo works after the game has ended, and goes back as far as the start of the ring.

@@ -79,6 +79,7 @@ eats it, and is busy for as many turns as that friend's "chews" number.
 ## What's only tested
 - In every game that can be played against this Uncle, a hint has an answer, you never win after it
   has said that it's too late, and play goes in circles only if you keep passing up a sure win.
+  Looking further ahead would never have saved him a game.
 - The printed bowls, appetites, "had" counts and tally agree with a count that's kept from the
   printed story of each turn, in games that are won, lost or played at random.
 - Nothing is hidden: changing any friend, or the serving, changes the printed board.

@@ -62,6 +62,10 @@ fn explore(
   hint = advice.advise(edit foresight, ring, serving)
   expect hint is not :unclear
   if hint is :too_late { too_late.add(ring) }
+
+  // He can't always see the end, but no other serving would have saved a game that you can win.
+  if hint is :winning(_, _) { expect foresight.wins(:you, ring, advice.reach) }
+
   for move in all_moves {
     turn = play(ring, serving, move)
     if turn.winner is some(winner) {
