@@ -56,7 +56,7 @@ eats it, and is busy for as many turns as that friend's "chews" number.
   obeyed. A nudge or a swap plays that one turn. Undo restores the game as it was a move ago, as far
   back as the start. `again`, `next` and `ring` start the right ring. No other command touches the
   game, and only `quit` ends the visit.
-- The search for forced wins gives the right answer, over every serving and every move.
+- The search for forced wins ends, and gives the right answer over every serving and every move.
 - Each starting ring has five different people, all hungry. It can be won against any play, in the
   number of moves that it announces and no fewer (but see below for how that's shown).
 - No other serving would let Uncle force a win sooner, or hold off yours longer, within seven turns.
@@ -74,7 +74,8 @@ eats it, and is busy for as many turns as that friend's "chews" number.
 - That the rings can be won is computed. The build runs the proved search on every ring, which is
   why stet calls `won_in_par` slow, and `stet prove` fails unless all of them pass. The prover sees
   only the list of those that passed, so the one line in src/levels.stet that makes it is trusted.
-- They cover the calls that return. Only playing a turn is proved never to panic or loop forever.
+- They cover the calls that return. Only playing a turn is proved never to panic, and only that and
+  the search are proved to end.
 
 ## What's only tested
 - In every game that can be played against this Uncle, a hint has an answer, you never win after it

@@ -47,6 +47,8 @@ pub fn Foresight.new() -> Foresight { Foresight { answers: Map() } }
 
 pub fn Foresight.wins(edit self, side: Side, ring: Ring, turns: u8) -> Bool {
   claim result == is_forced(side, ring, turns)
+  claim terminates
+  decreases (Int(turns), 0)
 
   if turns == 0 { return false }
   question = Question { side, ring, turns }
@@ -60,6 +62,8 @@ pub fn Foresight.wins(edit self, side: Side, ring: Ring, turns: u8) -> Bool {
 // Uncle needs just one serving that suits him, whether to win or to stop you.
 fn Foresight.search_servings(edit self, side: Side, ring: Ring, later: u8) -> Bool {
   claim result == is_forced(side, ring, later + 1)
+  claim terminates
+  decreases (Int(later), 3)
 
   suits_uncle = side == :uncle
   for serving in all_servings {
@@ -77,6 +81,8 @@ pub fn Foresight.wins_after_serving(
   later: u8,
 ) -> Bool {
   claim result == is_forced_after_serving(side, ring, serving, later)
+  claim terminates
+  decreases (Int(later), 2)
 
   suits_you = side == :you
   for move in all_moves {
@@ -95,6 +101,8 @@ pub fn Foresight.wins_after_move(
   later: u8,
 ) -> Bool {
   claim result == is_forced_after_move(side, ring, serving, move, later)
+  claim terminates
+  decreases (Int(later), 1)
 
   turn = play(ring, serving, move)
   if turn.winner is some(winner) { winner == side } else { @wins(side, turn.ring, later) }
