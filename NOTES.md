@@ -34,3 +34,4 @@ The brief leaves these open. Each has the answer that the program gives today.
 - Undo works after the game has ended, and goes back as far as the start of the ring.
 - Every ring is open from the start, and nothing is saved between runs.
 - Quitting or ending the input exits with 0, unreadable input with 1, and a bad argument with 2.
+  If output couldn't be written, the game goes on, and then exits with 101 and says so.

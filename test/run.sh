@@ -32,5 +32,11 @@ status=0
 [ "$status" = 1 ] || { echo "unreadable input exited with $status"; exit 1; }
 expect_text 'uncle: '
 
+# Output that's lost to a full disk isn't passed off as a success.
+status=0
+echo quit | "$PROGRAM" > /dev/full 2> out || status=$?
+[ "$status" = 101 ] || { echo "lost output exited with $status"; exit 1; }
+expect_text 'standard output'
+
 "$PROGRAM" --help > out
 expect_text usage
