@@ -9,6 +9,11 @@ The brief leaves these open. Each has the answer that the program gives today.
 - **Do bowls move in a swap?** No. They stand on the cart, so a swap changes who gets what's in them.
 - **Who wins if one puri fills the last friend, and the other would then go round?** Uncle, since
   everyone was full first. The other puri stays in its bowl.
+- **Can a game go on forever?** Yes, if you keep passing up a sure win. Some positions repeat, and
+  nothing ends the game for that. The alternative is to give it to Uncle when one does.
+- **Should Uncle play perfectly?** He looks seven turns ahead, and a few wins on rings 1 and 4 take
+  eight or nine. So he sometimes loses a move sooner than he had to. The alternative is ten
+  turns, which settle every game but would change some of his servings.
 
 ## Rules that must always hold
 1. A puri passes a friend exactly when that friend is chewing.
