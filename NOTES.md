@@ -36,6 +36,7 @@ The brief leaves these open. Each has the answer that the program gives today.
   you can still force one. A hint looks further than he does, so it may know before him.
 - Commands and names can be in any case. A name can be cut down to its first letter, and so can
   nudge, swap, peek, hint, undo, board and quit. An empty line shows the board again.
+- Restart means again, exit means quit, rules and ? mean help, and ring alone means rings.
 - Undo works after the game has ended, and goes back as far as the start of the ring.
 - Every ring is open from the start, and nothing is saved between runs.
 - Quitting or ending the input exits with 0, unreadable input with 1, and a bad argument with 2.

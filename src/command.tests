@@ -12,6 +12,10 @@ test parsed {
   ""           => :board
   "?"          => :help
   "Quit"       => :quit
+  "exit"       => :quit
+  "restart"    => :again
+  "rules"      => :help
+  "ring"       => :list_rings
 }
 
 test "a command can be in any case, and some can be cut to a letter" {

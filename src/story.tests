@@ -24,6 +24,13 @@ test "after a swap, both puris go after the chewing" {
   ]
 }
 
+test "a swap names the two friends who trade places" {
+  names = ["Chintu", "Meera", "Farhan", "Gita", "Dadi", "Chintu"]
+  place = each(0..5)
+  expect told(ring_of([0; 5]), 0, 0, :swap(place))[0]
+    == "{names[place]} and {names[place + 1]} swap places."
+}
+
 test "the winning puri goes through every hand" {
   expect told(ring_of([1, 1, 1, 1, 1]), 3, 4, :nudge(:first)) == [
     "You nudge a puri out of bowl 4.",
