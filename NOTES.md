@@ -1,19 +1,11 @@
 # Notes
 
 ## Open questions
-The brief leaves these open. Each has the answer that the program gives today.
-- **Does a full friend still eat?** Yes. The brief says that a puri passes only those who are
-  chewing, so a full friend with an empty mouth eats it, chews it and stays full.
-- **What is a nudge?** It sends one of the two puris on its way at once, before the turn's chewing
-  is done. It never skips an empty mouth, since that would break the first rule below.
-- **Do bowls move in a swap?** No. They stand on the cart, so a swap changes who gets what's in them.
-- **Who wins if one puri fills the last friend, and the other would then go round?** Uncle, since
-  everyone was full first. The other puri stays in its bowl.
-- **Can a game go on forever?** Yes, if you keep passing up a sure win. Some positions repeat, and
-  nothing ends the game for that. The alternative is to give it to Uncle when one does.
-- **Should Uncle play perfectly?** He looks seven turns ahead, and a few wins on rings 1 and 4 take
-  eight or nine. So he sometimes loses a move sooner than he had to. The alternative is ten
-  turns, which settle every game but would change some of his servings.
+The ticket for made and dealt rings leaves these open. Each has the answer that the program gives.
+- **Is `c:-1` a badly formed word, or a number out of range?** Out of range, and so is a number of
+  any length. A sign or leading zeros are allowed, as they are in `nudge +1` and `ring 02`.
+- **Is `uncle deal --help` a request for help?** No. Arguments that begin with `make` or `deal` are
+  that command and nothing else, so this one is refused with the message that shows how to deal.
 
 ## Rules that must always hold
 1. A puri passes a friend exactly when that friend is chewing.
@@ -21,11 +13,22 @@ The brief leaves these open. Each has the answer that the program gives today.
 3. I win exactly when a puri gets all the way round, and Uncle wins exactly when everyone is full
    first.
 4. Uncle serves two puris for each move of mine, and a mistyped line never costs me a move.
-5. Every starting ring can be won, whatever Uncle does.
+5. Every ring that starts can be won in the moves that it announces, whatever Uncle does, and in no
+   fewer.
 6. Nothing is hidden: the board shows all that decides the game, and there's no luck in it.
 7. Uncle really looks ahead: he never misses a win, or a way out, that's within his sight.
+8. A deal is the same ring in every visit, whatever came before, and a ring's recipe always gives
+   that ring back, with the same servings.
+9. A refused `make` or `deal` leaves my game, and what I can undo, untouched.
+10. Every reply comes within five seconds, and memory doesn't pile up from ring to ring.
 
 ## Other rules that a player would notice
+- A full friend with an empty mouth still eats, chews and stays full.
+- A nudge never skips an empty mouth.
+- Uncle wins as soon as the last friend is full, even if the other puri would then have gone round.
+  That one stays in its bowl.
+- A game can go on forever. Nothing ends it when a position repeats.
+- Uncle looks only seven turns ahead, so he sometimes loses sooner than he had to.
 - After a swap, the puri in the lower-numbered bowl sets off first.
 - You can't skip a move, and there's no limit on the number of moves.
 - Among equally good servings, Uncle picks the one that leaves you the fewest quick wins: different
@@ -38,6 +41,18 @@ The brief leaves these open. Each has the answer that the program gives today.
   nudge, swap, peek, hint, undo, board and quit. An empty line shows the board again.
 - Restart means again, exit means quit, rules and ? mean help, and ring alone means rings.
 - Undo works after the game has ended, and goes back as far as the start of the ring.
+- `make` is refused for the first of these that applies: it isn't five well-formed words for five
+  different friends; an appetite isn't 1 to 9, or a chewing isn't 0 to the friend's chews number;
+  Uncle can force a win within seven turns; you can't force one within seven moves.
+- `deal 5` means `deal 5 1`. No two of the 500 deals are alike, even turned round the cart, and none
+  is a numbered ring. `make` accepts each, and each hundred uses all seven friends. Each has a trap:
+  a first move after which Uncle has won, or a hint says that he has you.
+- `recipe` gives the ring as it started, with whole names in lower case, and no chewing of 0.
+- `next` goes to the following deal of the same length, and from 100 to 1. It's refused on your own
+  ring, as on ring 5. A made ring is your own even if it's the same as a numbered or a dealt one.
+- On a made or a dealt ring Uncle talks as on ring 1, but has other words for sitting down.
+- A `make` or `deal` in the arguments that's refused prints only its message, on standard error.
+- A line can be of any length.
 - Every ring is open from the start, and nothing is saved between runs.
 - Quitting or ending the input exits with 0, unreadable input with 1, and a bad argument with 2.
   If output couldn't be written, the game goes on, and then exits with 101 and says so.
