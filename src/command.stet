@@ -14,6 +14,7 @@ pub type Command =
   | next_ring
   | choose_ring(Level)
   | list_rings
+  | recipe
   | board
   | help
   | quit
@@ -61,6 +62,7 @@ pub fn parse(line: Str, ring: Ring) -> Command {
     ["next"] => :next_ring
     ["ring" | "rings"] => :list_rings
     ["ring", number] => :choose_ring(find_level(number) else fail Mistake.no_such_ring)
+    ["recipe"] => :recipe
     [] | ["board" | "b"] => :board
     ["help" | "rules" | "?"] => :help
     ["quit" | "q" | "exit"] => :quit

@@ -25,6 +25,7 @@ Also:
   undo       Take back a move.
   again      Start this ring again.
   next       Go on to the next ring. Or list them with rings, and type ring 4.
+  recipe     See the line that makes this ring, to share it.
   board      See the ring again.
   help       See these rules.
   quit       Go home.

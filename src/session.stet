@@ -6,6 +6,7 @@ import ./foresight { Foresight }
 import ./fuss
 import ./game { Game }
 import ./levels { Level }
+import ./recipe
 import ./story
 import ./turn { Move, Serving, Side, all_moves }
 import ./uncle
@@ -60,7 +61,7 @@ spec fn is_allowed(session: Session, asked: Command) -> Bool {
     :hint | :peek => stage is :your_go(_)
     :undo => session.game.moves > 0
     :next_ring => session.level.number() < Level.all.size
-    :again | :choose_ring(_) | :list_rings | :board | :help | :quit => true
+    :again | :choose_ring(_) | :list_rings | :recipe | :board | :help | :quit => true
   }
 }
 
@@ -81,7 +82,7 @@ spec fn is_obeyed(before: Session, asked: Command, after: Session) -> Bool {
     :next_ring =>
       is_at_start(after, after.level) and after.level.number() == before.level.number() + 1
     :choose_ring(level) => is_at_start(after, level)
-    :hint | :peek | :list_rings | :board | :help | :quit =>
+    :hint | :peek | :list_rings | :recipe | :board | :help | :quit =>
       after.level == before.level and after.game == before.game and after.past == before.past
   }
 }
@@ -130,6 +131,7 @@ fn Session.obey(edit self, line: Str) -> List<Text> {
     :next_ring => @begin(Level.all.get(Int(@level) + 1) else fail Mistake.no_such_ring)
     :choose_ring(level) => @begin(level)
     :list_rings => list_rings()
+    :recipe => [recipe.spell(@game.start)]
     :board => @show()
     :help => rules.lines().map(rule => Text(rule))
     :quit => {

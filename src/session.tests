@@ -203,6 +203,14 @@ test "again, next and ring each start afresh" {
   expect session.respond("rings").last() == "  ring 5  Closing Time       can be won in 7 moves"
 }
 
+test "recipe gives the ring as it started, however far the game has gone, and costs nothing" {
+  moves = each(0..=3)
+  var session = after_typing(:after_school, ["swap 5 1", "swap 1 2", "nudge 1"][..moves])
+  before = session.game
+  expect session.respond("Recipe") == ["make chintu:2:1 meera:4 farhan:1:3 raju:1 dadi:2"]
+  expect session.game == before and session.game.moves == moves
+}
+
 type Typed = nudge(Place) | swap(Place) | undo | hint | peek | again
 
 test "whatever is typed, it's answered within 80 columns" (level: Level, script: [Typed; 12]) {
@@ -310,7 +318,19 @@ test "every board agrees with the story, in any game" (level: Level, moves: [Mov
 test "help explains every command, within 80 columns" {
   var (session, _) = start(:after_school)
   lines = session.respond("help")
-  word = each("nudge", "swap", "peek", "hint", "undo", "again", "next", "board", "help", "quit")
+  word = each(
+    "nudge",
+    "swap",
+    "peek",
+    "hint",
+    "undo",
+    "again",
+    "next",
+    "recipe",
+    "board",
+    "help",
+    "quit",
+  )
   expect lines.any(line => line.starts_with("  {word} "))
   expect lines.all(line => line.size < 80)
 }
