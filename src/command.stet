@@ -1,5 +1,6 @@
 // Reads what the player types.
 import ./levels { Level }
+import ./mistake { Mistake }
 import ./ring { Place, Ring, clockwise, place_count }
 import ./turn { Move, Serving }
 
@@ -18,17 +19,6 @@ pub type Command =
   | board
   | help
   | quit
-
-pub table Mistake | message: Str {
-  unknown_command | "Uncle didn't catch that. Try nudge 3, swap 1 2, or help."
-  nudge_which     | "Say which bowl, by its number or its friend's name, as in: nudge 3"
-  swap_which      | "Say which two friends, by number or by name, as in: swap 1 2"
-  empty_bowl      | "That bowl is empty. Nudge one that has a puri in it."
-  not_neighbors   | "Only two friends who stand next to each other can swap."
-  game_over       | "This game is over. Try undo, again, rings or quit."
-  nothing_to_undo | "You haven't made a move yet."
-  no_such_ring    | "There's no such ring. Type rings to see them all."
-}
 
 // A place is named by its number, or by the start of the name of the friend who stands there.
 fn find_place(word: Str, ring: Ring) -> Place? {

@@ -1,11 +1,12 @@
 // A visit to the cart. It takes the player's lines and returns the lines to print.
 import ./advice { Advice }
 import ./board
-import ./command { Command, Mistake }
+import ./command { Command }
 import ./foresight { Foresight }
 import ./fuss
 import ./game { Game }
 import ./levels { Level }
+import ./mistake { Mistake }
 import ./recipe
 import ./story
 import ./turn { Move, Serving, Side, all_moves }

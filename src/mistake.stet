@@ -1,0 +1,12 @@
+// The reasons for refusing a line, each with what the player is told.
+
+pub table Mistake | message: Str {
+  unknown_command | "Uncle didn't catch that. Try nudge 3, swap 1 2, or help."
+  nudge_which     | "Say which bowl, by its number or its friend's name, as in: nudge 3"
+  swap_which      | "Say which two friends, by number or by name, as in: swap 1 2"
+  empty_bowl      | "That bowl is empty. Nudge one that has a puri in it."
+  not_neighbors   | "Only two friends who stand next to each other can swap."
+  game_over       | "This game is over. Try undo, again, rings or quit."
+  nothing_to_undo | "You haven't made a move yet."
+  no_such_ring    | "There's no such ring. Type rings to see them all."
+}
