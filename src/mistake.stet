@@ -9,4 +9,6 @@ pub table Mistake | message: Str {
   game_over       | "This game is over. Try undo, again, rings or quit."
   nothing_to_undo | "You haven't made a move yet."
   no_such_ring    | "There's no such ring. Type rings to see them all."
+  make_whom       | "Name five different friends, as in: make c:2:1 m:4 f:1:3 r:1 d:2"
+  out_of_range    | "Appetites go from 1 to 9, and chewing from 0 to the friend's chews number."
 }
