@@ -11,4 +11,6 @@ pub table Mistake | message: Str {
   no_such_ring    | "There's no such ring. Type rings to see them all."
   make_whom       | "Name five different friends, as in: make c:2:1 m:4 f:1:3 r:1 d:2"
   out_of_range    | "Appetites go from 1 to 9, and chewing from 0 to the friend's chews number."
+  uncle_wins      | "Uncle can fill them all up first. Try bigger appetites."
+  no_sure_win     | "There's no sure win in 7 moves. Try slower chewers."
 }

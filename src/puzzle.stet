@@ -1,0 +1,49 @@
+// The rings that you can start on: where each comes from, and how soon it can be won.
+import ./foresight { Foresight, is_forced }
+import ./levels { Level }
+import ./mistake { Mistake }
+import ./recipe { Recipe, is_well_seated }
+import ./ring { Ring }
+
+const max_par = 7
+
+pub type Origin = numbered(Level) | own(Recipe)
+
+pub fn Origin.ring(self) -> Ring {
+  claim is_well_seated(result)
+
+  match self {
+    :numbered(level) => level.ring()
+    :own(recipe) => recipe.ring
+  }
+}
+
+// Only a Puzzle can be played, and only `solve` makes one.
+pub type Puzzle { pub readonly origin: Origin, pub readonly par: Int }
+  // It can be won in par, whatever Uncle does, and in no fewer moves.
+  claim 1 <= @par <= 7 and is_forced(:you, @origin.ring(), @par)
+  claim every fewer in 0..@par { not is_forced(:you, @origin.ring(), fewer) }
+
+// The game's own rings are never refused.
+pub spec fn is_playable(origin: Origin) -> Bool {
+  origin is not :own(_) or is_forced(:you, origin.ring(), 7)
+}
+
+pub fn solve(edit foresight: Foresight, origin: Origin) -> Puzzle {
+  claim if is_playable(origin) {
+    succeeds and result.origin == origin
+  } else if is_forced(:uncle, origin.ring(), 7) {
+    fails :uncle_wins
+  } else {
+    fails :no_sure_win
+  }
+
+  ring = origin.ring()
+  for par in 1..=max_par {
+    if foresight.wins(:you, ring, u8(par)) { return Puzzle { origin, par } }
+  }
+
+  if origin is not :own(_) { panic("the game's own rings can all be won") }
+  if foresight.wins(:uncle, ring, max_par) { fail Mistake.uncle_wins }
+  fail Mistake.no_sure_win
+}
