@@ -1,6 +1,8 @@
 // Reads what the player types.
 import ./levels { Level }
 import ./mistake { Mistake }
+import ./puzzle { Origin }
+import ./recipe
 import ./ring { Place, Ring, clockwise, place_count }
 import ./turn { Move, Serving }
 
@@ -13,7 +15,7 @@ pub type Command =
   | undo
   | again
   | next_ring
-  | choose_ring(Level)
+  | choose_ring(Origin)
   | list_rings
   | recipe
   | board
@@ -51,7 +53,8 @@ pub fn parse(line: Str, ring: Ring) -> Command {
     ["again" | "restart"] => :again
     ["next"] => :next_ring
     ["ring" | "rings"] => :list_rings
-    ["ring", number] => :choose_ring(find_level(number) else fail Mistake.no_such_ring)
+    ["ring", number] => :choose_ring(:numbered(find_level(number) else fail Mistake.no_such_ring))
+    ["make", ..] => :choose_ring(:own(recipe.read(words[1..])))
     ["recipe"] => :recipe
     [] | ["board" | "b"] => :board
     ["help" | "rules" | "?"] => :help

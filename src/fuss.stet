@@ -2,7 +2,7 @@
 import unicode/wrapping
 import ./foresight { is_forced }
 import ./game { Game }
-import ./levels { Level }
+import ./puzzle { Origin }
 import ./ring { Person }
 import ./turn { Side }
 import ./uncle { Plan }
@@ -106,10 +106,11 @@ fn paragraph(text: Str) -> List<Text> { wrapping.at_spaces(text, 76.0, word => F
 fn spoken(words: Str) -> List<Text> { paragraph("\"{words}\"").map(line => "  {line}") }
 
 // `last_favorite` is the side that he favored a turn ago.
-pub fn while_serving(level: Level, game: Game, plan: Plan, last_favorite: Side?) -> List<Text> {
+pub fn while_serving(origin: Origin, game: Game, plan: Plan, last_favorite: Side?) -> List<Text> {
   proved require if plan.favorite == :uncle { is_forced(:uncle, game.ring, 7) }
 
-  cue = Int(level) + game.moves
+  first_cue = if origin is :numbered(level) { Int(level) } else { 0 }
+  cue = first_cue + game.moves
   match mood(game, plan.favorite, last_favorite) {
     :busy => spoken(offer(game, plan, cue))
     :foiling => spoken(foiling_lines[cue % foiling_lines.size])
@@ -118,7 +119,10 @@ pub fn while_serving(level: Level, game: Game, plan: Plan, last_favorite: Side?)
   }
 }
 
-fn words_on_sitting_down(level: Level) -> Text {
+fn words_on_sitting_down(origin: Origin) -> Text {
+  :numbered(level) =
+    origin else return "You arranged all this just to feed me? ...Arrange it again tomorrow."
+
   match level {
     :after_school => "Oh. Oh, that's good. Is this what you people have been getting? "
       + "I should be charging more."
@@ -139,9 +143,9 @@ const sitting_down = "Uncle looks at the puri. He looks round for one empty mout
 const washing_up = "Five friends hold their stomachs. Uncle beams, and starts the washing up."
 const words_on_winning = "Everyone is full? Then I am full. Go, go, get home safely."
 
-pub fn at_the_end(level: Level, winner: Side) -> List<Text> {
+pub fn at_the_end(origin: Origin, winner: Side) -> List<Text> {
   match winner {
-    :you => paragraph(sitting_down) + spoken(words_on_sitting_down(level))
+    :you => paragraph(sitting_down) + spoken(words_on_sitting_down(origin))
     :uncle => paragraph(washing_up) + spoken(words_on_winning)
   }
 }

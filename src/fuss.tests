@@ -1,10 +1,11 @@
 import ./helpers { ring_of }
+import ./levels { Level }
 import ./turn { Serving }
 
 fn said(chewing: u8, appetite: u8, favorite: Side?, last_favorite: Side?) -> Text {
   game = Game.new(ring_of([chewing; 5], [appetite, 1, 1, 1, 1]))
   plan = Plan { serving: Serving { first: 0, second: 0 }, favorite }
-  while_serving(:after_school, game, plan, last_favorite).join("\n").trim()
+  while_serving(:numbered(:after_school), game, plan, last_favorite).join("\n").trim()
 }
 
 test "what he says fits how the game stands" {
@@ -18,7 +19,7 @@ test "what he says fits how the game stands" {
 }
 
 test "each ring has its own ending, which fits in 80 columns" {
-  endings = Level.all.map(level => at_the_end(level, :you))
+  endings = Level.all.map(level => at_the_end(:numbered(level), :you))
   expect Set.of(endings).size == Level.all.size
   expect endings.all(lines => lines.all(line => line.size < 80))
 }

@@ -33,7 +33,7 @@ fn print_lines(lines: [Text]) {
 fn main() -> u8 {
   options = cli.read<Options>("uncle") catch e { return cli.report(e) }
   Console.print(title)
-  var (visit, opening) = session.start(Level.all[options.ring - 1])
+  var (visit, opening) = session.start(:numbered(Level.all[options.ring - 1]))
   print_lines(opening)
 
   var input = io.stdin()

@@ -18,6 +18,14 @@ pub fn Origin.ring(self) -> Ring {
   }
 }
 
+// The ring that `next` goes to.
+pub fn Origin.next(self) -> Origin? {
+  match self {
+    :numbered(level) => :numbered(try Level.all.get(Int(level) + 1))
+    :own(_) => none
+  }
+}
+
 // Only a Puzzle can be played, and only `solve` makes one.
 pub type Puzzle { pub readonly origin: Origin, pub readonly par: Int }
   // It can be won in par, whatever Uncle does, and in no fewer moves.

@@ -25,7 +25,14 @@ Also:
   undo       Take back a move.
   again      Start this ring again.
   next       Go on to the next ring. Or list them with rings, and type ring 4.
-  recipe     See the line that makes this ring, to share it.
   board      See the ring again.
   help       See these rules.
   quit       Go home.
+
+More rings:
+  make c:2:1 m:4 f:1:3 r:1 d:2
+             Seat five friends of your choice. Each word is a name, an appetite
+             from 1 to 9 and, if you like, the turns that are still to chew.
+  recipe     See the make line for this ring, so that you can share it.
+The friends, with their chews numbers:
+  Chintu 1, Zoya 1, Meera 2, Raju 2, Farhan 3, Gita 4, Dadi 5

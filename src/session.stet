@@ -7,6 +7,7 @@ import ./fuss
 import ./game { Game }
 import ./levels { Level }
 import ./mistake { Mistake }
+import ./puzzle { Origin, Puzzle, is_playable, solve }
 import ./recipe
 import ./story
 import ./turn { Move, Serving, Side, all_moves }
@@ -15,21 +16,21 @@ import ./uncle
 const rules: Str = embed "rules.txt"
 
 pub type Session {
-  level: Level,
+  puzzle: Puzzle,
   game: Game,
   favorite: Side? = none,          // who Uncle thought would win, when he last served
   past: List<(Game, Side?)> = [],  // those two before each move, for undo
-  foresight: Foresight,
+  foresight: Foresight,            // what has been worked out about this ring, and no other
   pub readonly has_left: Bool = false,
 }
-  claim is_fair(@level, @game)
+  claim is_fair(@puzzle, @game)
   // Undo can go back over every move since the start of the ring.
   claim @past.size == @game.moves
-  claim every moves, earlier in @past { is_fair(@level, earlier.0) and earlier.0.moves == moves }
+  claim every moves, earlier in @past { is_fair(@puzzle, earlier.0) and earlier.0.moves == moves }
 
-// Whether the game began with this level's ring, and Uncle has served as well as he can.
-spec fn is_fair(level: Level, game: Game) -> Bool {
-  game.start == level.ring()
+// Whether the game began with this puzzle's ring, and Uncle has served as well as he can.
+spec fn is_fair(puzzle: Puzzle, game: Game) -> Bool {
+  game.start == puzzle.origin.ring()
     and if game.stage is :your_go(serving) { uncle.is_his_choice(game.ring, serving) }
 }
 
@@ -37,7 +38,7 @@ spec fn is_fair(level: Level, game: Game) -> Bool {
 spec fn is_played(before: Session, move: Move, after: Session) -> Bool {
   :your_go(serving) = before.game.stage else return false
   outcome = turn.play(before.game.ring, serving, move)
-  after.level == before.level
+  after.puzzle == before.puzzle
     and after.past == before.past + [(before.game, before.favorite)]
     and after.game.ring == outcome.ring
     and match after.game.stage {
@@ -47,11 +48,18 @@ spec fn is_played(before: Session, move: Move, after: Session) -> Bool {
     }
 }
 
-spec fn is_at_start(session: Session, level: Level) -> Bool {
-  session.level == level
-    and session.game.ring == level.ring()
+spec fn is_at_start(session: Session, origin: Origin) -> Bool {
+  session.puzzle.origin == origin
+    and session.game.ring == origin.ring()
     and session.game.moves == 0
     and session.game.stage is :your_go(_)
+}
+
+spec fn follows(before: Origin, after: Origin) -> Bool {
+  match before {
+    :numbered(level) => after is :numbered(next) and next.number() == level.number() + 1
+    :own(_) => false
+  }
 }
 
 spec fn is_allowed(session: Session, asked: Command) -> Bool {
@@ -61,8 +69,12 @@ spec fn is_allowed(session: Session, asked: Command) -> Bool {
     :swap(one, other) => stage is :your_go(_) and (one - other).abs() is 1 | 4
     :hint | :peek => stage is :your_go(_)
     :undo => session.game.moves > 0
-    :next_ring => session.level.number() < Level.all.size
-    :again | :choose_ring(_) | :list_rings | :recipe | :board | :help | :quit => true
+    :next_ring => match session.puzzle.origin {
+      :numbered(level) => level.number() < Level.all.size
+      :own(_) => false
+    }
+    :choose_ring(origin) => is_playable(origin)
+    :again | :list_rings | :recipe | :board | :help | :quit => true
   }
 }
 
@@ -78,23 +90,25 @@ spec fn is_obeyed(before: Session, asked: Command, after: Session) -> Bool {
     :swap(one, other) =>
       is_played(before, :swap(if (one + 1) % 5 == other { one } else { other }), after)
     :undo =>
-      before.past == after.past + [(after.game, after.favorite)] and after.level == before.level
-    :again => is_at_start(after, before.level)
+      before.past == after.past + [(after.game, after.favorite)] and after.puzzle == before.puzzle
+    :again => is_at_start(after, before.puzzle.origin)
     :next_ring =>
-      is_at_start(after, after.level) and after.level.number() == before.level.number() + 1
-    :choose_ring(level) => is_at_start(after, level)
+      is_at_start(after, after.puzzle.origin) and follows(before.puzzle.origin, after.puzzle.origin)
+    :choose_ring(origin) => is_at_start(after, origin)
     :hint | :peek | :list_rings | :recipe | :board | :help | :quit =>
-      after.level == before.level and after.game == before.game and after.past == before.past
+      after.puzzle == before.puzzle and after.game == before.game and after.past == before.past
   }
 }
 
 // Returns the session and its opening lines.
-pub fn start(level: Level) -> (Session, List<Text>) uses nothing {
-  claim is_at_start(result.0, level) and not result.0.has_left
+pub fn start(origin: Origin) -> (Session, List<Text>) uses nothing {
+  claim succeeds == is_playable(origin)
+  claim if succeeds { is_at_start(result.0, origin) and not result.0.has_left }
 
-  game = Game.new(level.ring())
-  var session = Session { level, game, foresight: Foresight.new() }
-  lines = session.begin(level)
+  var foresight = Foresight.new()
+  puzzle = solve(edit foresight, origin)
+  var session = Session { puzzle, game: Game.new(origin.ring()), foresight }
+  lines = session.begin(puzzle)
   (session, lines)
 }
 
@@ -128,9 +142,9 @@ fn Session.obey(edit self, line: Str) -> List<Text> {
     :hint => [@hint()]
     :peek => @peek()
     :undo => @undo()
-    :again => @begin(@level)
-    :next_ring => @begin(Level.all.get(Int(@level) + 1) else fail Mistake.no_such_ring)
-    :choose_ring(level) => @begin(level)
+    :again => @begin(@puzzle)
+    :next_ring => @change_ring(@puzzle.origin.next() else fail Mistake.no_such_ring)
+    :choose_ring(origin) => @change_ring(origin)
     :list_rings => list_rings()
     :recipe => [recipe.spell(@game.start)]
     :board => @show()
@@ -147,27 +161,51 @@ fn Session.serving(self) -> Serving {
   serving
 }
 
-fn Session.begin(edit self, level: Level) -> List<Text> {
-  claim is_at_start(self, level) and @has_left == old @has_left
+// Each ring gets a new Foresight, so that memory doesn't pile up, even from rings that are refused.
+fn Session.change_ring(edit self, origin: Origin) -> List<Text> {
+  claim if fails { identical(self, old self) }
+  claim succeeds == is_playable(origin)
+  claim if succeeds { is_at_start(self, origin) and @has_left == old @has_left }
 
-  @level = level
-  @game = Game.new(level.ring())
+  var foresight = Foresight.new()
+  puzzle = solve(edit foresight, origin)
+  @foresight = foresight
+  @begin(puzzle)
+}
+
+fn Session.begin(edit self, puzzle: Puzzle) -> List<Text> {
+  claim is_at_start(self, puzzle.origin) and @has_left == old @has_left
+
+  @puzzle = puzzle
+  @game = Game.new(puzzle.origin.ring())
   @favorite = none
   @past.clear()
   heading: List<Text> = [
-    "=== Ring {level.number()} of {Level.all.size}: {level.title} ===",
-    "It can be won in {level.par} moves, whatever Uncle does.",
+    "=== {title(puzzle.origin)} ===",
+    "It can be won in {count_moves(puzzle.par)}, whatever Uncle does.",
   ]
   heading + @serve() + @show()
 }
 
+fn title(origin: Origin) -> Text {
+  match origin {
+    :numbered(level) => "Ring {level.number()} of {Level.all.size}: {level.title}"
+    :own(_) => "Your own ring"
+  }
+}
+
+// Not `with_noun`, which would put a comma in the count of a very long game.
+fn count_moves(moves: Int) -> Text {
+  if moves == 1 { "1 move" } else { "{moves} moves" }
+}
+
 fn Session.serve(edit self) -> List<Text> {
   claim @game.stage is :your_go(_) and @game.ring == old @game.ring
-  claim @level == old @level and @past == old @past
+  claim @puzzle == old @puzzle and @past == old @past
 
   plan = uncle.plan(edit @foresight, @game.ring)
   @game.serve(plan.serving)
-  words = fuss.while_serving(@level, @game, plan, @favorite)
+  words = fuss.while_serving(@puzzle.origin, @game, plan, @favorite)
   @favorite = plan.favorite
   ["", story.tell_serving(plan.serving)] + words
 }
@@ -183,7 +221,7 @@ fn Session.play(edit self, move: Move) -> List<Text> {
   outcome = @game.make_move(move)
   told = story.tell_turn(before, serving, move, outcome)
   answer = if outcome.winner is some(winner) {
-    [""] + fuss.at_the_end(@level, winner)
+    [""] + fuss.at_the_end(@puzzle.origin, winner)
   } else {
     @serve()
   }
@@ -242,18 +280,23 @@ fn Session.prompt(self) -> List<Text> {
       ["Move {@game.moves + 1}: {choices}, or swap two neighbors, as in swap 1 2."]
     }
     :over(:you, _) => [
-      "YOU WIN, in {@game.moves} moves. Uncle has eaten!",
-      if @level.number() < Level.all.size {
-        "Type next for a harder ring, or again, or quit."
-      } else {
-        "That was the last ring. Type rings to pick another, or quit."
-      },
+      "YOU WIN, in {count_moves(@game.moves)}. Uncle has eaten!",
+      offer_after_win(@puzzle.origin),
     ]
     :over(:uncle, _) => [
       "UNCLE WINS. Everyone is full, and he still hasn't eaten.",
       "Type undo to take a move back, or again, or quit.",
     ]
     :uncles_go => panic("Uncle serves before the board is shown")
+  }
+}
+
+fn offer_after_win(origin: Origin) -> Text {
+  match origin {
+    :numbered(_) if origin.next() is none =>
+      "That was the last ring. Type rings to pick another, or quit."
+    :numbered(_) => "Type next for a harder ring, or again, or quit."
+    :own(_) => "Type recipe to share this ring, or again, or quit."
   }
 }
 

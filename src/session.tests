@@ -4,7 +4,7 @@ import ./ring { Friend, Person, Place, Ring }
 fn say(edit session: Session, line: Str) -> Text { session.respond(line).join("\n") }
 
 test "a line that's refused doesn't use up the move" {
-  var (session, _) = start(:after_school)
+  var (session, _) = start(:numbered(:after_school))
   before = session.game
   line = each("dance", "nudge", "nudge 3", "swap 1 3", "swap 2 2", "undo", "ring 0", "ring 6")
   expect session.respond(line).size == 1
@@ -12,7 +12,7 @@ test "a line that's refused doesn't use up the move" {
 }
 
 test "careless play fills everyone up, and then no more moves are taken" {
-  var (session, _) = start(:office_crowd)
+  var (session, _) = start(:numbered(:office_crowd))
   var said = ""
   while session.game.stage is :your_go(_) { said = say(edit session, "swap 1 2") }
   expect said.contains("UNCLE WINS")
@@ -27,7 +27,7 @@ test "the prompt counts the moves, and offers a nudge for each bowl that has a p
 }
 
 test "peek lists each different move once, and costs nothing" {
-  var (session, _) = start(:after_school)
+  var (session, _) = start(:numbered(:after_school))
   before = session.game
   expect session.respond("peek") == [
     "  nudge 1   feeds Meera and Chintu: 3 of 5 mouths busy",
@@ -41,7 +41,7 @@ test "peek lists each different move once, and costs nothing" {
 }
 
 fn after_typing(level: Level, lines: [Str]) -> Session {
-  var (session, _) = start(level)
+  var (session, _) = start(:numbered(level))
   for line in lines { _ = session.respond(line) }
   session
 }
@@ -81,14 +81,14 @@ fn follow_hint(edit session: Session) -> Text {
 
 test "typing what the hints say wins, and Uncle holds out for the whole of par" {
   level = each(Level.all)
-  var (session, _) = start(level)
+  var (session, _) = start(:numbered(level))
   for _ in 1..level.par { _ = follow_hint(edit session) }
   expect follow_hint(edit session).contains("YOU WIN, in {level.par} moves")
 }
 
 test "a hint counts down the moves that the win still takes" {
   level = each(Level.all)
-  var (session, opening) = start(level)
+  var (session, opening) = start(:numbered(level))
   expect opening[1] == "It can be won in {level.par} moves, whatever Uncle does."
   for left in reverse 2..=Int(level.par) {
     expect say(edit session, "hint").ends_with(". You can win in {left} moves, counting that one.")
@@ -100,7 +100,7 @@ test "a hint counts down the moves that the win still takes" {
 }
 
 test "a hint says when it's too late, and helps again after an undo" {
-  var (session, _) = start(:office_crowd)
+  var (session, _) = start(:numbered(:office_crowd))
   _ = session.respond("swap 1 2")
   expect say(edit session, "hint") == "Psst: he has you now, whatever you do. Try undo, or again."
   _ = session.respond("undo")
@@ -118,7 +118,7 @@ test "a hint says so when it can't see who wins" {
 }
 
 test "he crows at the move that lets your win slip, and not before or after" {
-  var (session, opening) = start(:office_crowd)
+  var (session, opening) = start(:numbered(:office_crowd))
   expect opening.any(line => line.contains("More tamarind for Meera"))
   expect say(edit session, "swap 1 2").contains("Such a clever plan!")
   expect say(edit session, "swap 1 2").contains("Nearly done, beta.")
@@ -143,7 +143,7 @@ test "he sits down only if you win, and next is offered only if there's another 
 }
 
 test "after the last ring, a move that comes too late isn't answered with an offer of next" {
-  var (session, _) = start(:closing_time)
+  var (session, _) = start(:numbered(:closing_time))
   while session.game.stage is :your_go(_) { _ = follow_hint(edit session) }
   expect not say(edit session, "nudge 1").contains("next")
 }
@@ -159,7 +159,7 @@ fn offered(line: Str, session: Session) -> List<Text> {
 }
 
 test "any command that the game suggests is taken, all through a game that's won or lost" {
-  var (session, _) = start(each(Level.all))
+  var (session, _) = start(:numbered(each(Level.all)))
   is_careful = each(true, false)
   var offers = 0
   loop {
@@ -183,7 +183,7 @@ test "any command that the game suggests is taken, all through a game that's won
 }
 
 test "undo takes back even the last move, and the same move then gets the same answer" {
-  var (session, _) = start(:office_crowd)
+  var (session, _) = start(:numbered(:office_crowd))
   while session.game.stage is :your_go(_) {
     before = say(edit session, "board")
     answer = say(edit session, "swap 1 2")
@@ -193,11 +193,11 @@ test "undo takes back even the last move, and the same move then gets the same a
 }
 
 test "again, next and ring each start afresh" {
-  var (session, opening) = start(:after_school)
+  var (session, opening) = start(:numbered(:after_school))
   _ = session.respond("swap 1 2")
   expect session.respond("again") == opening
   expect say(edit session, "undo") == Mistake.nothing_to_undo.message
-  expect session.respond("next") == start(:office_crowd).1
+  expect session.respond("next") == start(:numbered(:office_crowd)).1
   expect say(edit session, "ring 5").contains("Ring 5 of 5: Closing Time")
   expect say(edit session, "next") == Mistake.no_such_ring.message
   expect session.respond("rings").last() == "  ring 5  Closing Time       can be won in 7 moves"
@@ -211,11 +211,62 @@ test "recipe gives the ring as it started, however far the game has gone, and co
   expect session.game == before and session.game.moves == moves
 }
 
+test "a ring of your own is headed, announced and won with words of its own" {
+  var session = after_typing(:closing_time, ["swap 1 2"])
+  opening = session.respond("make F:1 Gita:1:4 mee:1:0 z:2:1 DADI:1")
+  expect opening[..2] == ["=== Your own ring ===", "It can be won in 3 moves, whatever Uncle does."]
+  expect say(edit session, "undo") == Mistake.nothing_to_undo.message
+  for _ in 0..2 { _ = follow_hint(edit session) }
+  won = follow_hint(edit session)
+  expect won.contains("\"You arranged all this just to feed me? ...Arrange it again tomorrow.\"")
+  expect won.ends_with("Uncle has eaten!\nType recipe to share this ring, or again, or quit.")
+  expect say(edit session, "recipe") == "make farhan:1 gita:1:4 meera:1 zoya:2:1 dadi:1"
+  expect say(edit session, "next") == Mistake.no_such_ring.message
+  expect session.respond("again") == opening
+}
+
+test "one move is never called 1 moves" {
+  var session = after_typing(:after_school, [])
+  expect say(edit session, "make c:9:1 z:1:1 m:1:2 g:1:4 d:1:5").contains("won in 1 move, whatever")
+  expect say(edit session, "nudge 1").contains("YOU WIN, in 1 move. Uncle")
+}
+
+test "a refused ring leaves the game, and what can be undone, as they were" {
+  var session = after_typing(:office_crowd, ["n 4", "s 4 5"])
+  before = copy session
+  (line, mistake) = each(
+    ("make", Mistake.make_whom),
+    ("make c:10 m:4 f:1 r:1 d:2", :out_of_range),
+    ("make d:1:5 m:1 r:1 z:1 c:1", :uncle_wins),
+    ("make g:2 m:1:1 r:1:2 c:1 z:1", :no_sure_win),
+  )
+  expect say(edit session, line) == mistake.message
+  expect (session.puzzle, session.game, session.past) == (before.puzzle, before.game, before.past)
+}
+
+test "a numbered ring's recipe gives it back, with the same servings" {
+  level = each(Level.all)
+  is_careful = each(true, false)
+  var numbered = after_typing(level, [])
+  var made = copy numbered
+  _ = made.respond(say(edit numbered, "recipe"))
+  expect made.game == numbered.game and made.puzzle.par == level.par
+  while numbered.game.stage is :your_go(_) {
+    line = if is_careful { hinted(edit numbered) } else { "swap 2 3" }
+    told = numbered.respond(line)
+    retold = made.respond(line)
+    expect made.game == numbered.game
+
+    // He talks as on ring 1, until he sits down.
+    if level == :after_school and made.game.stage is not :over(:you, _) { expect retold == told }
+  }
+}
+
 type Typed = nudge(Place) | swap(Place) | undo | hint | peek | again
 
 test "whatever is typed, it's answered within 80 columns" (level: Level, script: [Typed; 12]) {
   set_time_limit(120s)
-  var (session, _) = start(level)
+  var (session, _) = start(:numbered(level))
   for typed in script {
     lines = session.respond(match typed {
       :nudge(bowl) => "nudge {bowl + 1}"
@@ -286,7 +337,7 @@ fn Ledger.audit(edit self, level: Level, printed: [Text]) {
 
 // Follows some hints, and then makes the chosen moves. Returns the last lines that were printed.
 fn audit_game(level: Level, hints: Int, moves: [Move]) -> Text {
-  var (session, printed) = start(level)
+  var (session, printed) = start(:numbered(level))
   var ledger = Ledger {}
   ledger.audit(level, printed)
   for played in 0..hints + moves.size {
@@ -316,7 +367,7 @@ test "every board agrees with the story, in any game" (level: Level, moves: [Mov
 }
 
 test "help explains every command, within 80 columns" {
-  var (session, _) = start(:after_school)
+  var (session, _) = start(:numbered(:after_school))
   lines = session.respond("help")
   word = each(
     "nudge",
@@ -326,6 +377,7 @@ test "help explains every command, within 80 columns" {
     "undo",
     "again",
     "next",
+    "make",
     "recipe",
     "board",
     "help",
@@ -333,4 +385,10 @@ test "help explains every command, within 80 columns" {
   )
   expect lines.any(line => line.starts_with("  {word} "))
   expect lines.all(line => line.size < 80)
+}
+
+test "help lists the seven friends with their chews numbers" {
+  var session = after_typing(:after_school, [])
+  person = each(Person.all)
+  expect say(edit session, "help").contains("{person.title} {person.chew_time}")
 }
