@@ -1,4 +1,5 @@
 // Reads what the player types.
+import ./deals { Deal, DealNumber, Length }
 import ./levels { Level }
 import ./mistake { Mistake }
 import ./puzzle { Origin }
@@ -36,6 +37,10 @@ fn find_level(word: Str) -> Level? {
   Level.all.first_where(level => level.number() == number)
 }
 
+fn find_deal(moves: Str, number: Str) -> Deal? {
+  Deal { moves: try Length.of(try moves.to_int()), number: try DealNumber.of(try number.to_int()) }
+}
+
 pub fn parse(line: Str, ring: Ring) -> Command {
   lowered = line.lower_ascii()
   words = lowered.words().list()
@@ -55,6 +60,10 @@ pub fn parse(line: Str, ring: Ring) -> Command {
     ["ring" | "rings"] => :list_rings
     ["ring", number] => :choose_ring(:numbered(find_level(number) else fail Mistake.no_such_ring))
     ["make", ..] => :choose_ring(:own(recipe.read(words[1..])))
+    ["deal", moves] => :choose_ring(:dealt(find_deal(moves, "1") else fail Mistake.deal_which))
+    ["deal", moves, number] =>
+      :choose_ring(:dealt(find_deal(moves, number) else fail Mistake.deal_which))
+    ["deal", ..] => fail Mistake.deal_which
     ["recipe"] => :recipe
     [] | ["board" | "b"] => :board
     ["help" | "rules" | "?"] => :help

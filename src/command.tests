@@ -50,6 +50,18 @@ test "a line that makes no sense is refused" {
   expect parsed(each("swap", "swap 1", "swap 1 6", "swap uncle 2", "s 1 2 3")) fails :swap_which
 }
 
+test "a deal is number 1 unless another is given" {
+  expect parsed("deal 5") == :choose_ring(:dealt(Deal { moves: 5, number: 1 }))
+  (moves, number) = (each(3, 7), each(1, 100))
+  expect parsed(" DEAL  {moves} {number}") == :choose_ring(:dealt(Deal { moves, number }))
+}
+
+test "any other deal is refused" {
+  rest =
+    each("", "2", "8 1", "5 0", "5 101", "five", "5 one", "5 1 1", "-5", "5 99999999999999999999")
+  expect parsed("deal {rest}") fails :deal_which
+}
+
 test "no two people share a first letter, so that is enough to name one" {
   expect Set.of(Person.all.map(person => person.name[0])).size == Person.all.size
 }

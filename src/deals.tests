@@ -1,3 +1,4 @@
+// These cover what needs no search. test/deals.sh plays every deal, for its length and its trap.
 import codec
 import sha256
 import ./levels { Level }

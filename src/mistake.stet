@@ -13,4 +13,5 @@ pub table Mistake | message: Str {
   out_of_range    | "Appetites go from 1 to 9, and chewing from 0 to the friend's chews number."
   uncle_wins      | "Uncle can fill them all up first. Try bigger appetites."
   no_sure_win     | "There's no sure win in 7 moves. Try slower chewers."
+  deal_which      | "Say the moves, 3 to 7, and the deal, 1 to 100, as in: deal 5 12"
 }

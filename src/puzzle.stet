@@ -1,4 +1,5 @@
 // The rings that you can start on: where each comes from, and how soon it can be won.
+import ./deals { Deal }
 import ./foresight { Foresight, is_forced }
 import ./levels { Level }
 import ./mistake { Mistake }
@@ -7,13 +8,14 @@ import ./ring { Ring }
 
 const max_par = 7
 
-pub type Origin = numbered(Level) | own(Recipe)
+pub type Origin = numbered(Level) | dealt(Deal) | own(Recipe)
 
 pub fn Origin.ring(self) -> Ring {
   claim is_well_seated(result)
 
   match self {
     :numbered(level) => level.ring()
+    :dealt(deal) => deal.recipe().ring
     :own(recipe) => recipe.ring
   }
 }
@@ -22,6 +24,7 @@ pub fn Origin.ring(self) -> Ring {
 pub fn Origin.next(self) -> Origin? {
   match self {
     :numbered(level) => :numbered(try Level.all.get(Int(level) + 1))
+    :dealt(deal) => :dealt(deal.next())
     :own(_) => none
   }
 }

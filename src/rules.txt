@@ -30,6 +30,8 @@ Also:
   quit       Go home.
 
 More rings:
+  deal 5 12  Start the 12th ring that takes 5 moves to win. Moves go from 3 to
+             7, and deals from 1 to 100.
   make c:2:1 m:4 f:1:3 r:1 d:2
              Seat five friends of your choice. Each word is a name, an appetite
              from 1 to 9 and, if you like, the turns that are still to chew.

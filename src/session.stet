@@ -58,6 +58,9 @@ spec fn is_at_start(session: Session, origin: Origin) -> Bool {
 spec fn follows(before: Origin, after: Origin) -> Bool {
   match before {
     :numbered(level) => after is :numbered(next) and next.number() == level.number() + 1
+    :dealt(deal) => after is :dealt(next)
+      and next.moves == deal.moves
+      and next.number == if deal.number == 100 { 1 } else { deal.number + 1 }
     :own(_) => false
   }
 }
@@ -71,6 +74,7 @@ spec fn is_allowed(session: Session, asked: Command) -> Bool {
     :undo => session.game.moves > 0
     :next_ring => match session.puzzle.origin {
       :numbered(level) => level.number() < Level.all.size
+      :dealt(_) => true
       :own(_) => false
     }
     :choose_ring(origin) => is_playable(origin)
@@ -190,6 +194,7 @@ fn Session.begin(edit self, puzzle: Puzzle) -> List<Text> {
 fn title(origin: Origin) -> Text {
   match origin {
     :numbered(level) => "Ring {level.number()} of {Level.all.size}: {level.title}"
+    :dealt(deal) => "Dealt ring: deal {deal.moves} {deal.number}"
     :own(_) => "Your own ring"
   }
 }
@@ -296,12 +301,17 @@ fn offer_after_win(origin: Origin) -> Text {
     :numbered(_) if origin.next() is none =>
       "That was the last ring. Type rings to pick another, or quit."
     :numbered(_) => "Type next for a harder ring, or again, or quit."
+    :dealt(_) => "Type next for another like it, or again, or quit."
     :own(_) => "Type recipe to share this ring, or again, or quit."
   }
 }
 
 fn list_rings() -> List<Text> {
+  more: List<Text> = [
+    "For more, deal 5 12 starts the 12th of 100 rings that take 5 moves (3 to 7),",
+    "make seats friends of your choice, and recipe shares a ring. See help.",
+  ]
   Level.all.map(
     level => "  ring {level.number()}  {level.title.pad_end(19)}can be won in {level.par} moves"
-  )
+  ) + more
 }

@@ -1,3 +1,4 @@
+import ./deals { Deal }
 import ./helpers { bowls_on }
 import ./ring { Friend, Person, Place, Ring }
 
@@ -158,8 +159,18 @@ fn offered(line: Str, session: Session) -> List<Text> {
   })
 }
 
+const first_lines: List<Str> = [
+  "ring 1",
+  "ring 2",
+  "ring 3",
+  "ring 4",
+  "ring 5",
+  "deal 3 100",
+  "make m:2 d:1 f:1 g:1 r:1",
+]
+
 test "any command that the game suggests is taken, all through a game that's won or lost" {
-  var (session, _) = start(:numbered(each(Level.all)))
+  var session = after_typing(:after_school, [each(first_lines)])
   is_careful = each(true, false)
   var offers = 0
   loop {
@@ -200,7 +211,7 @@ test "again, next and ring each start afresh" {
   expect session.respond("next") == start(:numbered(:office_crowd)).1
   expect say(edit session, "ring 5").contains("Ring 5 of 5: Closing Time")
   expect say(edit session, "next") == Mistake.no_such_ring.message
-  expect session.respond("rings").last() == "  ring 5  Closing Time       can be won in 7 moves"
+  expect session.respond("rings")[4] == "  ring 5  Closing Time       can be won in 7 moves"
 }
 
 test "recipe gives the ring as it started, however far the game has gone, and costs nothing" {
@@ -225,6 +236,37 @@ test "a ring of your own is headed, announced and won with words of its own" {
   expect session.respond("again") == opening
 }
 
+test "a dealt ring is headed, announced and won with words of its own" {
+  var session = after_typing(:closing_time, ["swap 1 2"])
+  opening = session.respond("deal 4 12")
+  expect opening[0] == "=== Dealt ring: deal 4 12 ==="
+  expect opening[1] == "It can be won in 4 moves, whatever Uncle does."
+  for _ in 0..3 { _ = follow_hint(edit session) }
+  won = follow_hint(edit session)
+  expect won.contains("\"You arranged all this just to feed me? ...Arrange it again tomorrow.\"")
+  expect won.ends_with("Uncle has eaten!\nType next for another like it, or again, or quit.")
+  expect session.respond("again") == opening
+
+  // Its recipe gives the same serving, words and board, under another heading.
+  line = say(edit session, "recipe")
+  expect session.respond(line)[1..] == opening[1..]
+}
+
+test "next goes to the following deal, and from 100 to 1, which is the same however it's reached" {
+  var session = after_typing(:after_school, ["deal 3 99", "swap 1 2"])
+  expect session.respond("next")[0] == "=== Dealt ring: deal 3 100 ==="
+  expect session.respond("next") == start(:dealt(Deal { moves: 3, number: 1 })).1
+  expect say(edit session, "undo") == Mistake.nothing_to_undo.message
+}
+
+test "rings mentions the other ways to get one, within 80 columns" {
+  var session = after_typing(:after_school, [])
+  lines = session.respond("rings")
+  word = each("deal", "make", "recipe")
+  expect lines.any(line => line.words().has(word))
+  expect lines.all(line => line.size < 80)
+}
+
 test "one move is never called 1 moves" {
   var session = after_typing(:after_school, [])
   expect say(edit session, "make c:9:1 z:1:1 m:1:2 g:1:4 d:1:5").contains("won in 1 move, whatever")
@@ -236,6 +278,7 @@ test "a refused ring leaves the game, and what can be undone, as they were" {
   before = copy session
   (line, mistake) = each(
     ("make", Mistake.make_whom),
+    ("deal 5 101", :deal_which),
     ("make c:10 m:4 f:1 r:1 d:2", :out_of_range),
     ("make d:1:5 m:1 r:1 z:1 c:1", :uncle_wins),
     ("make g:2 m:1:1 r:1:2 c:1 z:1", :no_sure_win),
@@ -377,6 +420,7 @@ test "help explains every command, within 80 columns" {
     "undo",
     "again",
     "next",
+    "deal",
     "make",
     "recipe",
     "board",
