@@ -41,6 +41,23 @@ fn find_deal(moves: Str, number: Str) -> Deal? {
   Deal { moves: try Length.of(try moves.to_int()), number: try DealNumber.of(try number.to_int()) }
 }
 
+// Returns none unless the words are a make or a deal.
+fn find_new_ring(words: [Str]) -> Origin? {
+  match words {
+    ["make", ..] => :own(recipe.read(words[1..]))
+    ["deal", moves] => :dealt(find_deal(moves, "1") else fail Mistake.deal_which)
+    ["deal", moves, number] => :dealt(find_deal(moves, number) else fail Mistake.deal_which)
+    ["deal", ..] => fail Mistake.deal_which
+    else => none
+  }
+}
+
+// Reads just the commands that the program's arguments can be.
+pub fn parse_new_ring(line: Str) -> Origin? {
+  lowered = line.lower_ascii()
+  find_new_ring(lowered.words().list())
+}
+
 pub fn parse(line: Str, ring: Ring) -> Command {
   lowered = line.lower_ascii()
   words = lowered.words().list()
@@ -59,16 +76,11 @@ pub fn parse(line: Str, ring: Ring) -> Command {
     ["next"] => :next_ring
     ["ring" | "rings"] => :list_rings
     ["ring", number] => :choose_ring(:numbered(find_level(number) else fail Mistake.no_such_ring))
-    ["make", ..] => :choose_ring(:own(recipe.read(words[1..])))
-    ["deal", moves] => :choose_ring(:dealt(find_deal(moves, "1") else fail Mistake.deal_which))
-    ["deal", moves, number] =>
-      :choose_ring(:dealt(find_deal(moves, number) else fail Mistake.deal_which))
-    ["deal", ..] => fail Mistake.deal_which
     ["recipe"] => :recipe
     [] | ["board" | "b"] => :board
     ["help" | "rules" | "?"] => :help
     ["quit" | "q" | "exit"] => :quit
-    else => fail Mistake.unknown_command
+    else => :choose_ring(find_new_ring(words) else fail Mistake.unknown_command)
   }
 }
 

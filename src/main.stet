@@ -1,7 +1,10 @@
 // Reads the player's lines and prints the game's. The rules are all in other modules.
 import cli
 import io
+import ./command
 import ./levels { Level }
+import ./mistake { Mistake }
+import ./puzzle { Origin }
 import ./session
 
 const title = """
@@ -20,6 +23,8 @@ const title = """
 type RingNumber = Int where 1 <= it <= 5
 
 // Plays Uncle Hasn't Eaten, a board game at a pani puri cart.
+// In place of RING, give a command that starts one, such as `deal 5 12` or
+// `make c:2:1 m:4 f:1:3 r:1 d:2`. In the game, `recipe` prints a ring's make line.
 data Options {
   ring: RingNumber = 1,  // the ring to start on, from 1 to 5
 }
@@ -30,10 +35,25 @@ fn print_lines(lines: [Text]) {
   for line in lines { Console.print(line) }
 }
 
+// A make or a deal is read as if it had been typed, so that it's refused in the same words.
+fn first_ring() -> Origin {
+  line = Env.args().map(argument => "{argument}").join(" ")
+  if command.parse_new_ring(line) is some(origin) { return origin }
+  :numbered(Level.all[cli.read<Options>("uncle").ring - 1])
+}
+
 fn main() -> u8 {
-  options = cli.read<Options>("uncle") catch e { return cli.report(e) }
+  var (visit, opening) = session.start(first_ring()) catch e {
+    match e {
+      cli.Error(error) => return cli.report(error)
+      Mistake(mistake) => {
+        io.print_error(mistake.message)
+        return 2
+      }
+    }
+  }
+
   Console.print(title)
-  var (visit, opening) = session.start(:numbered(Level.all[options.ring - 1]))
   print_lines(opening)
 
   var input = io.stdin()
