@@ -24,7 +24,7 @@ type RingNumber = Int where 1 <= it <= 5
 
 // Plays Uncle Hasn't Eaten, a board game at a pani puri cart.
 // In place of RING, give a command that starts one, such as `deal 5 12` or
-// `make c:2:1 m:4 f:1:3 r:1 d:2`. In the game, `recipe` prints a ring's make line.
+// `make c:2:1 m:4 f:1:3 r:1 d:2`. In the game, `recipe` shares a ring.
 data Options {
   ring: RingNumber = 1,  // the ring to start on, from 1 to 5
 }

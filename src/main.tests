@@ -71,3 +71,87 @@ test "--help mentions the commands for new rings" with scenarios {
     expect ["make", "deal", "recipe"].all(word => help.contains(word))
   })
 }
+
+// Whole visits, from the owner's examples. Each file has all that's printed after the title.
+const visits = embed "golden/visits/"
+
+fn expect_visit(name: Str, arguments: Str, lines: [Str]) {
+  (_, printed) = visits.first_where(visit => visit.0 == "{name}.txt") else panic("no such visit")
+  with_game(() => {
+    expect run_command(arguments, input: lines.join("\n") + "\n")
+      == CommandResult { stdout: "{title}\n{printed.utf8_lossy()}" }
+  })
+}
+
+test "a visit that makes a ring and wins it" with scenarios {
+  expect_visit("own_ring_won", "", [
+    "make F:1 Gita:1:4 mee:1:0 z:2:1 DADI:1",
+    "peek",
+    "swap 4 5",
+    "swap 1 2",
+    "nudge 1",
+    "recipe",
+    "next",
+    "quit",
+  ])
+}
+
+test "a visit that starts on a made ring of one move" with scenarios {
+  expect_visit("one_move_from_arguments", "make c:9:1 z:1:1 m:1:2 g:1:4 d:1:5", [
+    "hint", "nudge 1", "recipe",
+  ])
+}
+
+test "a visit with badly written recipes" with scenarios {
+  expect_visit("bad_recipes", "2", [
+    "n 4",
+    "make",
+    "make c:2 m:4 f:1 r:1",
+    "make c:2 m:4 f:1 r:1 d:2 g:1",
+    "make c:2 m:4 f:1 r:1 chintu:2",
+    "make :2 m:4 f:1 r:1 d:2",
+    "make c m:4 f:1 r:1 d:2",
+    "make c:2: m:4 f:1 r:1 d:2",
+    "make c:2:1:1 m:4 f:1 r:1 d:2",
+    "make c:0 m:4 f:1 r:1 uncle:2",
+    "make c:0 m:4 f:1 r:1 d:2",
+    "make c:10 m:4 f:1 r:1 d:2",
+    "make c:2 m:4:3 f:1 r:1 d:2",
+    "recipe",
+    "undo",
+  ])
+}
+
+test "a visit with rings that can't be won" with scenarios {
+  expect_visit("rings_that_cant_be_won", "", [
+    "swap 5 1",
+    "make d:1:5 m:1 r:1 z:1 c:1",
+    "make g:2 m:1:1 r:1:2 c:1 z:1",
+    "make r:1 c:1:1 z:1 f:2 d:2:4",
+    "undo",
+    "make c:1:1 z:2:1 r:1 g:2:2 d:1:4",
+    "undo",
+  ])
+}
+
+test "a visit that loses a made ring and starts again" with scenarios {
+  expect_visit("own_ring_lost", "make meera:2 dadi:1 farhan:1 gita:1 raju:1", [
+    "nudge 1", "hint", "nudge 1", "nudge 1", "recipe", "undo", "again", "ring 3", "recipe",
+  ])
+}
+
+test "a visit that remakes ring 1" with scenarios {
+  expect_visit("ring_1_remade", "", [
+    "swap 5 1",
+    "recipe",
+    "make chintu:2:1 meera:4 farhan:1:3 raju:1 dadi:2",
+    "swap 5 1",
+  ])
+}
+
+test "a visit with badly written deals" with scenarios {
+  expect_visit("bad_deals", "3", [
+    "s 3 4", "deal", "deal 2", "deal 8 1", "deal 5 0", "deal 5 101", "deal five", "deal 5 1 1",
+    "undo",
+  ])
+}
