@@ -3,7 +3,7 @@ import ./foresight { Foresight, is_forced_after_move, is_forced_after_serving }
 import ./ring { Ring }
 import ./turn { Move, Serving, all_moves }
 
-// How many moves a hint looks ahead. That's enough to settle any game from the starting rings.
+// How many moves a hint looks ahead. That's enough to settle any game on a numbered ring.
 pub const reach = 10
 
 // `moves` counts the one that you're about to make.

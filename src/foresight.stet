@@ -45,6 +45,17 @@ pub type Foresight { answers: Map<Question, Bool> }
 
 pub fn Foresight.new() -> Foresight { Foresight { answers: Map() } }
 
+// A hungry ring has so many positions that a few games on it would fill gigabytes. This many
+// answers take about 50 MB, and the longest search finds about as many.
+const answers_to_keep = 1_000_000
+
+// Call this between searches, since one that lost its answers partway would have to repeat itself.
+pub fn Foresight.make_room(edit self, limit: Size = answers_to_keep) {
+  claim @answers.size <= limit
+
+  if @answers.size > limit { @answers = Map() }
+}
+
 pub fn Foresight.wins(edit self, side: Side, ring: Ring, turns: u8) -> Bool {
   claim result == is_forced(side, ring, turns)
   claim terminates

@@ -208,6 +208,7 @@ fn Session.serve(edit self) -> List<Text> {
   claim @game.stage is :your_go(_) and @game.ring == old @game.ring
   claim @puzzle == old @puzzle and @past == old @past
 
+  @foresight.make_room()
   plan = uncle.plan(edit @foresight, @game.ring)
   @game.serve(plan.serving)
   words = fuss.while_serving(@puzzle.origin, @game, plan, @favorite)
@@ -247,6 +248,7 @@ fn Session.hint(edit self) -> Text {
   claim if fails { identical(self, old self) }
 
   serving = @serving()
+  @foresight.make_room()
   tell_hint(advice.advise(edit @foresight, @game.ring, serving), serving)
 }
 

@@ -108,7 +108,7 @@ test "a hint says when it's too late, and helps again after an undo" {
   expect say(edit session, "hint") == "Psst: nudge 4. You can win in 4 moves, counting that one."
 }
 
-// No starting ring leads here. These five swallow too fast for you, and one is too hungry for him.
+// No numbered ring leads here. These five swallow too fast for you, and one is too hungry for him.
 test "a hint says so when it can't see who wins" {
   var friends = [Friend { person: :chintu, appetite: 0 }; 5]
   friends[0].appetite = 21
@@ -257,6 +257,18 @@ test "next goes to the following deal, and from 100 to 1, which is the same howe
   expect session.respond("next")[0] == "=== Dealt ring: deal 3 100 ==="
   expect session.respond("next") == start(:dealt(Deal { moves: 3, number: 1 })).1
   expect say(edit session, "undo") == Mistake.nothing_to_undo.message
+}
+
+test "nothing that was worked out for one ring is carried to the next" {
+  var session = after_typing(:first_rain, ["hint", "deal 4", "make m:2 d:1 f:1 g:1 r:1"])
+  _ = session.respond("deal 3")
+  expect session.foresight == start(:dealt(Deal { moves: 3, number: 1 })).0.foresight
+}
+
+test "a hint on a very hungry ring may see no winner" {
+  set_time_limit(120s)
+  var session = after_typing(:after_school, ["make c:9 r:9:2 z:9 g:9:3 m:9:2", "s 4 5", "s 1 2"])
+  expect say(edit session, "hint") == "Psst: there's no sure win in the next 10 moves."
 }
 
 test "rings mentions the other ways to get one, within 80 columns" {
