@@ -1,3 +1,4 @@
+import random
 import ./deals { Deal }
 import ./helpers { bowls_on }
 import ./ring { Friend, Person, Place, Ring }
@@ -234,6 +235,34 @@ test "a ring of your own is headed, announced and won with words of its own" {
   expect say(edit session, "recipe") == "make farhan:1 gita:1:4 meera:1 zoya:2:1 dadi:1"
   expect say(edit session, "next") == Mistake.no_such_ring.message
   expect session.respond("again") == opening
+}
+
+fn random_make(edit rng: random.Rng) -> Text {
+  var people = copy Person.all
+  rng.shuffle(edit people)
+  var line = "make"
+  for person in people[..5] {
+    line.add(" {person.name}:{1 + rng.below(3)}:{rng.below(person.chew_time + 1)}")
+  }
+
+  line
+}
+
+test "a made ring is won in just the moves that it announces, and its recipe starts it again" {
+  set_time_limit(120s)
+  var rng = random.new(1), session = after_typing(:after_school, []), started = 0
+  for _ in 0..40 {
+    opening = session.respond(random_make(edit rng))
+    if opening.size == 1 { continue }
+    started += 1
+    par = opening[1].words().get(5)?.to_int() else panic("no announcement")
+    for _ in 1..par { expect not follow_hint(edit session).contains("WIN") }
+    expect follow_hint(edit session).contains("YOU WIN, in {par} move")
+    line = say(edit session, "recipe")
+    expect session.respond(line) == opening
+  }
+
+  expect started >= 20
 }
 
 test "a dealt ring is headed, announced and won with words of its own" {
