@@ -1,10 +1,12 @@
 // The rings that you can start on: where each comes from, and how soon it can be won.
 import ./deals { Deal }
-import ./foresight { Foresight, is_forced }
+import ./foresight { Foresight, is_forced, is_forced_after_serving }
 import ./levels { Level }
 import ./mistake { Mistake }
 import ./recipe { Recipe, is_well_seated }
 import ./ring { Ring }
+import ./turn { Serving, all_servings }
+import ./uncle
 
 const max_par = 7
 
@@ -50,8 +52,18 @@ pub fn solve(edit foresight: Foresight, origin: Origin) -> Puzzle {
   }
 
   ring = origin.ring()
-  for par in 1..=max_par {
-    if foresight.wins(:you, ring, u8(par)) { return Puzzle { origin, par } }
+
+  // These are the questions that Uncle asks for his first serving, so he'll find them answered.
+  var safe = all_servings
+  for later in 0..max_par {
+    invariant every serving: Serving {
+      safe.has(serving) != (later > 0 and is_forced_after_serving(:you, ring, serving, later - 1))
+    }
+
+    invariant every fewer in 0..=later { not is_forced(:you, ring, fewer) }
+
+    safe = uncle.sift(edit foresight, ring, safe, u8(later), :you, is_win: false)
+    if safe.is_empty() { return Puzzle { origin, par: later + 1 } }
   }
 
   if origin is not :own(_) { panic("the game's own rings can all be won") }

@@ -95,7 +95,7 @@ pub fn plan(edit foresight: Foresight, ring: Ring) -> Plan {
 }
 
 // Keeps the servings after which `side` is sure to win, or else those after which it isn't.
-fn sift(
+pub fn sift(
   edit foresight: Foresight,
   ring: Ring,
   servings: [Serving],
