@@ -2,6 +2,11 @@
 
 ## Open questions
 The ticket for made and dealt rings leaves these open. Each has the answer that the program gives.
+- **May a hint say that Uncle has you, when he then lets you off?** On a made ring, rarely, yes. A
+  hint sees ten turns and he sees seven, as was settled, so he can miss a slow win that it has seen.
+  On `make d:4:3 m:1:2 r:1:2 c:2 z:1`, play s 5 1, s 3 4, s 5 1, n 1, s 3 4, s 4 5, s 2 3, s 3 4,
+  s 5 1, s 5 1, s 3 4, n 1, s 5 1. A hint says that he has you, and after s 4 5 it no longer does.
+  The alternative is for a hint to say so only of a win that he can see.
 - **Is `c:-1` a badly formed word, or a number out of range?** Out of range, and so is a number of
   any length. A sign or leading zeros are allowed, as they are in `nudge +1` and `ring 02`.
 - **Is `uncle deal --help` a request for help?** No. Arguments that begin with `make` or `deal` are

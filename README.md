@@ -23,8 +23,10 @@ Puris: 2 served = 0 eaten by friends + 2 in bowls + 0 for Uncle
 ## Running it
 
     stet build
-    tmp/main       # starts on the first of five rings
-    tmp/main 4     # starts on the fourth
+    tmp/main                               # starts on the first of five rings
+    tmp/main 4                             # starts on the fourth
+    tmp/main deal 5 12                     # starts on one of 500 dealt rings
+    tmp/main make c:2:1 m:4 f:1:3 r:1 d:2  # starts on your own
 
 Each turn Uncle puts two puris in the bowls, and you make one move. Then every "chewing for" count
 drops by 1, and the puris set off clockwise. Anyone chewing waves a puri on. The first empty mouth
@@ -38,6 +40,9 @@ eats it, and is busy for as many turns as that friend's "chews" number.
 | `hint` | be told the quickest sure win, or that it's too late |
 | `undo`, `again` | take back a move, or restart the ring |
 | `next`, `rings`, `ring 3` | go to another ring |
+| `deal 5 12` | start number 12 of the 100 rings that take 5 moves to win, or any length from 3 to 7 |
+| `make chintu:2:1 meera:4 farhan:1:3 raju:1 dadi:2` | seat five friends, each with an appetite and any turns still to chew |
+| `recipe` | see the `make` line for this ring, to share it |
 | `board`, `help`, `quit` | see the ring, see [the rules](src/rules.txt), or leave |
 
 ## What's proved
@@ -54,11 +59,17 @@ eats it, and is busy for as many turns as that friend's "chews" number.
   by just that count, until they're full.
 - A line that the game doesn't understand, or that isn't allowed, changes nothing. Any other is
   obeyed. A nudge or a swap plays that one turn. Undo restores the game as it was a move ago, as far
-  back as the start. `again`, `next` and `ring` start the right ring. No other command touches the
-  game, and only `quit` ends the visit.
+  back as the start. `again`, `next`, `ring`, `deal` and `make` start the right ring. No other
+  command touches the game, and only `quit` ends the visit.
+- A refused `make` or `deal` leaves the game, and what you can undo, untouched.
+- Once its words are read, a `make` is refused exactly when it doesn't name five different friends,
+  or a number is out of range, or Uncle can force a win in seven turns, or you can't in seven moves,
+  and for the first of those reasons. Otherwise everyone stands as they were described.
+- Which ring a deal starts depends on its two numbers alone.
 - The search for forced wins ends, and gives the right answer over every serving and every move.
-- Each starting ring has five different people, all hungry. It can be won against any play, in the
-  number of moves that it announces and no fewer (but see below for how that's shown).
+- Every ring that starts, whether numbered, dealt or made, has five different people, with numbers
+  that `make` allows. It can be won against any play in its par, which is the number of moves that's
+  worked out for its announcement, and in no fewer.
 - No other serving would let Uncle force a win sooner, or hold off yours longer, within seven turns.
   Among equally good ones, he leaves you the fewest quick wins, then fills people up the most, and
   then takes the lowest bowls. So the ring alone settles his serving, and that's the one that you
@@ -71,20 +82,29 @@ eats it, and is busy for as many turns as that friend's "chews" number.
 ## Where the proofs stop
 - They begin once a line has been read as a command, and end at the game's state, the hint's
   answer and Uncle's mood. Nothing that's printed is proved.
-- That the rings can be won is computed. The build runs the proved search on every ring, which is
+- That a numbered or dealt ring has a sure win at all is checked each time that it starts, and the
+  program would stop if it hadn't.
+- The pars that `rings` lists are computed. The build runs the proved search on those five, which is
   why stet calls `won_in_par` slow, and `stet prove` fails unless all of them pass. The prover sees
   only the list of those that passed, so the one line in src/levels.stet that makes it is trusted.
 - They cover the calls that return. Only playing a turn is proved never to panic, and only that and
   the search are proved to end.
 
 ## What's only tested
-- In every game that can be played against this Uncle, a hint has an answer, you never win after it
+- In every game that can be played on a numbered ring, a hint has an answer, you never win after it
   has said that it's too late, and play goes in circles only if you keep passing up a sure win.
-  Looking further ahead would never have saved him a game.
+  Looking further ahead would never have saved him a game. None of that is promised on other rings.
+- Each of the 500 deals takes the moves that its name says, has a trap, and is accepted by `make`.
+  No two are alike, even turned round the cart, none is a numbered ring, each hundred uses all seven
+  friends, and none has changed.
+- A recipe reads back as the same ring: for every friend, place and pair of numbers, for every
+  numbered and dealt ring, and for random ones. That it then gets the same servings is proved above.
+- The slowest hint that we could find comes within five seconds. It takes under one. No search is
+  carried over from ring to ring. Measured by hand, long games on the hungriest rings take 90 MB.
 - The printed bowls, appetites, "had" counts and tally agree with a count that's kept from the
   printed story of each turn, in games that are won, lost or played at random.
 - Nothing is hidden: changing any friend, or the serving, changes the printed board.
 - What hints and peek print, including the number of moves, "too late", "no sure win", and moves
   that end the game.
 - A one-word command that the game suggests is one that it takes.
-- Reading commands, the exit codes, and the wording, including which of his lines Uncle says.
+- Reading commands and arguments, the exit codes, and the wording, including which of his lines Uncle says.

@@ -1,4 +1,4 @@
-// The starting rings, from the easiest to the hardest.
+// The numbered rings, from the easiest to the hardest.
 import ./foresight { Foresight, is_forced }
 import ./game { has_five_people }
 import ./ring { Friend, Person, Ring }
@@ -80,5 +80,5 @@ fn is_won_in_par(level: Level) -> Bool {
 // list that comes out, so this line is all that ties the claim below to the one above.
 const won_in_par: List<Level> = Level.all.filter(is_won_in_par)
 
-// Each ring can be won in the moves that it announces, whatever Uncle does, and in no fewer.
+// Each ring can be won in the moves that `rings` lists, whatever Uncle does, and in no fewer.
 pub proof fn every_ring_can_be_won(level: Level) { claim won_in_par.has(level) }
