@@ -56,11 +56,10 @@ pub fn solve(edit foresight: Foresight, origin: Origin) -> Puzzle {
   // These are the questions that Uncle asks for his first serving, so he'll find them answered.
   var safe = all_servings
   for later in 0..max_par {
+    // `safe` has just the servings that hold you off for `later` moves.
     invariant every serving: Serving {
       safe.has(serving) != (later > 0 and is_forced_after_serving(:you, ring, serving, later - 1))
     }
-
-    invariant every fewer in 0..=later { not is_forced(:you, ring, fewer) }
 
     safe = uncle.sift(edit foresight, ring, safe, u8(later), :you, is_win: false)
     if safe.is_empty() { return Puzzle { origin, par: later + 1 } }
