@@ -1,4 +1,3 @@
-import arrays
 import ./levels { Level }
 
 fn read_line(line: Str) -> Ring { read(line.trim_prefix("make ").words().list()).ring }
@@ -63,8 +62,8 @@ test "every friend at every place reads back as spelled, if their numbers are in
     for place in 0..5 {
       for appetite in 0..=10 {
         for chewing in 0..=6 {
-          var friends =
-            arrays.map([0, 1, 2, 3, 4], at => Friend { person: others[at], appetite: 1 })
+          var friends = [Friend { person, appetite: 1 }; 5]
+          for at in 0..5 { friends[at].person = others[at] }
           friends[place] = Friend { person, appetite: u8(appetite), chewing: u8(chewing) }
           line = spell(Ring { friends })
           if 1 <= appetite <= 9 and chewing <= person.chew_time {
