@@ -1,16 +1,16 @@
 # Notes
 
 ## Open questions
-The ticket for made and dealt rings leaves these open. Each has the answer that the program gives.
-- **May a hint say that Uncle has you, when he then lets you off?** On a made ring, rarely, yes. A
-  hint sees ten turns and he sees seven, as was settled, so he can miss a slow win that it has seen.
-  On `make d:4:3 m:1:2 r:1:2 c:2 z:1`, play s 5 1, s 3 4, s 5 1, n 1, s 3 4, s 4 5, s 2 3, s 3 4,
-  s 5 1, s 5 1, s 3 4, n 1, s 5 1. A hint says that he has you, and after s 4 5 it no longer does.
-  The alternative is for a hint to say so only of a win that he can see.
-- **Is `c:-1` a badly formed word, or a number out of range?** Out of range, and so is a number of
-  any length. A sign or leading zeros are allowed, as they are in `nudge +1` and `ring 02`.
-- **Is `uncle deal --help` a request for help?** No. Arguments that begin with `make` or `deal` are
-  that command and nothing else, so this one is refused with the message that shows how to deal.
+The ticket for `invite` says that it works on any ring, but in these two cases that would break a
+rule that must always hold. So it's refused, in the words that `make` has for the same ring.
+- **What if the newcomer would have more turns to chew than their chews number?** On ring 1,
+  `invite zoya for farhan` would leave Zoya, who chews 1, chewing for 3. `make` refuses that ring, so
+  its recipe wouldn't give it back (rule 8). The alternatives are to cut her chewing down to 1, or
+  to let `make` take such rings too.
+- **What if the new ring has no sure win in seven moves?** On ring 1, `invite zoya for dadi` is one.
+  There'd be no win to announce (rule 5), or at best a slower one, whose recipe `make` refuses
+  (rule 8). `make`'s words may suggest bigger appetites, which `invite` can't give, so the owner may
+  want others.
 
 ## Rules that must always hold
 1. A puri passes a friend exactly when that friend is chewing.
@@ -24,8 +24,9 @@ The ticket for made and dealt rings leaves these open. Each has the answer that 
 7. Uncle really looks ahead: he never misses a win, or a way out, that's within his sight.
 8. A deal is the same ring in every visit, whatever came before, and a ring's recipe always gives
    that ring back, with the same servings.
-9. A refused `make` or `deal` leaves my game, and what I can undo, untouched.
+9. A refused `make`, `deal` or `invite` leaves my game, and what I can undo, untouched.
 10. Every reply comes within five seconds, and memory doesn't pile up from ring to ring.
+11. An invite changes just that one friend. The other four start as they did before.
 
 ## Other rules that a player would notice
 - A full friend with an empty mouth still eats, chews and stays full.
@@ -42,6 +43,8 @@ The ticket for made and dealt rings leaves these open. Each has the answer that 
   with the lowest bowls. The same moves always get the same servings and words.
 - Uncle crows over a foiled plan once, when he first sees that he can force a win, and never while
   you can still force one. A hint looks further than he does, so it may know before him.
+- A hint speaks of Uncle's best play. So on a ring of your own it may, rarely, say that he has you,
+  and he then misses that slow win and lets you off.
 - Commands and names can be in any case. A name can be cut down to its first letter, and so can
   nudge, swap, peek, hint, undo, board and quit. An empty line shows the board again.
 - Restart means again, exit means quit, rules and ? mean help, and ring alone means rings.
@@ -49,13 +52,24 @@ The ticket for made and dealt rings leaves these open. Each has the answer that 
 - `make` is refused for the first of these that applies: it isn't five well-formed words for five
   different friends; an appetite isn't 1 to 9, or a chewing isn't 0 to the friend's chews number;
   Uncle can force a win within seven turns; you can't force one within seven moves.
+- A number in `make` that's negative or very long is out of range, and not a badly formed word. A
+  sign or leading zeros are allowed, as they are in `nudge +1` and `ring 02`.
+- `invite gita for raju` starts the current ring over as your own, at any point. Gita has the place,
+  appetite and chewing that Raju started with, and her own chews number. The names can be cut short,
+  but `invite` and `for` can't, and a place's number isn't a name.
+- `invite` is refused for the first of these that applies: it isn't `invite`, a name, `for` and a
+  name; the one who's coming is in the ring; the one who's going isn't; `make` would refuse the new
+  ring.
 - `deal 5` means `deal 5 1`. No two of the 500 deals are alike, even turned round the cart, and none
   is a numbered ring. `make` accepts each, and each hundred uses all seven friends. Each has a trap:
   a first move after which Uncle has won, or a hint says that he has you.
 - `recipe` gives the ring as it started, with whole names in lower case, and no chewing of 0.
 - `next` goes to the following deal of the same length, and from 100 to 1. It's refused on your own
-  ring, as on ring 5. A made ring is your own even if it's the same as a numbered or a dealt one.
-- On a made or a dealt ring Uncle talks as on ring 1, but has other words for sitting down.
+  ring, as on ring 5. A ring from `make` or `invite` is your own even if it's the same as a numbered
+  or a dealt one.
+- On your own or a dealt ring Uncle talks as on ring 1, but has other words for sitting down.
+- Arguments that begin with `make` or `deal` are that command and nothing else, so
+  `uncle deal --help` is a refused deal. No other command can be the arguments, not even `invite`.
 - A `make` or `deal` in the arguments that's refused prints only its message, on standard error.
 - A line can be of any length.
 - Every ring is open from the start, and nothing is saved between runs.
