@@ -45,6 +45,9 @@ eats it, and is busy for as many turns as that friend's "chews" number.
 | `recipe` | see the `make` line for this ring, to share it |
 | `board`, `help`, `quit` | see the ring, see [the rules](src/rules.txt), or leave |
 
+A hint speaks of Uncle's best play, even where he may miss it. It looks ten turns ahead and he looks
+seven, so on a ring of your own it may, rarely, say that he has you, and he then lets you off.
+
 ## What's proved
 - A puri passes exactly the friends who are chewing, up to the first who isn't. That friend eats it,
   and it changes nobody else. It reaches Uncle exactly when all five are chewing.

@@ -300,6 +300,28 @@ test "a hint on a very hungry ring may see no winner" {
   expect say(edit session, "hint") == "Psst: there's no sure win in the next 10 moves."
 }
 
+test "a hint speaks of Uncle's best play, even where he then misses it" {
+  var session = after_typing(:after_school, [
+    "make d:4:3 m:1:2 r:1:2 c:2 z:1",
+    "s 5 1",
+    "s 3 4",
+    "s 5 1",
+    "n 1",
+    "s 3 4",
+    "s 4 5",
+    "s 2 3",
+    "s 3 4",
+    "s 5 1",
+    "s 5 1",
+    "s 3 4",
+    "n 1",
+    "s 5 1",
+  ])
+  expect say(edit session, "hint") == "Psst: he has you now, whatever you do. Try undo, or again."
+  _ = session.respond("s 4 5")
+  expect say(edit session, "hint") == "Psst: there's no sure win in the next 10 moves."
+}
+
 test "rings mentions the other ways to get one, within 80 columns" {
   var session = after_typing(:after_school, [])
   lines = session.respond("rings")
