@@ -98,6 +98,48 @@ fn seat(entries: [Entry]) -> Recipe {
 // Reads the words that follow `make`, which are in lower case.
 pub fn read(words: [Str]) -> Recipe { seat(words.map(word => read_entry(word))) }
 
+spec fn has_person(ring: Ring, person: Person) -> Bool {
+  any friend in ring.friends { friend.person == person }
+}
+
+// Whether `coming` has the place, appetite and chewing that `going` had, and nobody else has
+// changed.
+pub spec fn stands_in(before: Ring, coming: Person, going: Person, after: Ring) -> Bool {
+  every place in 0..5 {
+    was = before.friends[place]
+    after.friends[place] == if was.person == going { Friend { ..was, person: coming } } else { was }
+  }
+}
+
+// The same ring, with `coming` standing in for `going`.
+pub fn invite(ring: Ring, coming: Person, going: Person) -> Recipe {
+  proved require is_well_seated(ring)
+  claim if has_person(ring, coming) {
+    fails :already_in_ring
+  } else if not has_person(ring, going) {
+    fails :not_in_ring
+  } else if ring.friends.any(was => was.person == going and was.chewing > coming.chew_time) {
+    fails :out_of_range
+  } else {
+    succeeds and stands_in(ring, coming, going, result.ring)
+  }
+
+  // Whoever is named, four friends start as they did before.
+  claim if succeeds {
+    [0, 1, 2, 3, 4].count(place => result.ring.friends[place] == ring.friends[place]) == 4
+  }
+
+  if ring.friends.any(friend => friend.person == coming) { fail Mistake.already_in_ring }
+  place = ring.friends.find_where(friend => friend.person == going) else fail Mistake.not_in_ring
+
+  // `make` would refuse this ring, so its recipe wouldn't give it back.
+  if ring.friends[place].chewing > coming.chew_time { fail Mistake.out_of_range }
+
+  var friends = ring.friends
+  friends[place].person = coming
+  Recipe { ring: Ring { friends } }
+}
+
 fn spell_friend(friend: Friend) -> Text {
   word = "{friend.person.name}:{friend.appetite}"
   if friend.is_chewing() { "{word}:{friend.chewing}" } else { word }
