@@ -4,7 +4,7 @@ import ./levels { Level }
 import ./mistake { Mistake }
 import ./puzzle { Origin }
 import ./recipe
-import ./ring { Place, Ring, clockwise, place_count }
+import ./ring { Person, Place, Ring, clockwise, place_count }
 import ./turn { Move, Serving }
 
 // What the player asked for. Whether a move is allowed is settled later.
@@ -17,6 +17,7 @@ pub type Command =
   | again
   | next_ring
   | choose_ring(Origin)
+  | invite(coming: Person, going: Person)
   | list_rings
   | recipe
   | board
@@ -76,6 +77,11 @@ pub fn parse(line: Str, ring: Ring) -> Command {
     ["next"] => :next_ring
     ["ring" | "rings"] => :list_rings
     ["ring", number] => :choose_ring(:numbered(find_level(number) else fail Mistake.no_such_ring))
+    ["invite", coming, "for", going] => :invite(
+      recipe.find_person(coming) else fail Mistake.invite_whom,
+      recipe.find_person(going) else fail Mistake.invite_whom,
+    )
+    ["invite", ..] => fail Mistake.invite_whom
     ["recipe"] => :recipe
     [] | ["board" | "b"] => :board
     ["help" | "rules" | "?"] => :help

@@ -62,6 +62,20 @@ test "any other deal is refused" {
   expect parsed("deal {rest}") fails :deal_which
 }
 
+test "an invite can be in any case, and its names can be cut short" {
+  expect parsed(each("invite gita for raju", " INVITE  Gi FOR r")) == :invite(:gita, :raju)
+}
+
+test "any other invite is refused" {
+  rest = each("", "gita", "g r", "g for", "for r", "g to r", "g f r", "g for r now")
+  expect parsed("invite {rest}") fails :invite_whom
+}
+
+test "only a friend's name will do in an invite, and not a place's number" {
+  word = each("4", "uncle", "gitaa", "ita", "g:1", "for")
+  expect parsed(each("invite {word} for dadi", "invite dadi for {word}")) fails :invite_whom
+}
+
 test "no two people share a first letter, so that is enough to name one" {
   expect Set.of(Person.all.map(person => person.name[0])).size == Person.all.size
 }

@@ -58,7 +58,7 @@ test "one that's refused prints only its message, on standard error" with scenar
 
 test "no other command can be an argument" with scenarios {
   with_game(() => {
-    for arguments in ["recipe", "ring 2", "quit", "2 deal 5"] {
+    for arguments in ["recipe", "ring 2", "quit", "2 deal 5", "invite gita for raju"] {
       ended = run_command(arguments)
       expect ended.exit_code == 2 and ended.stdout == "" and ended.stderr.contains("see --help")
     }

@@ -14,6 +14,7 @@ pub table Mistake | message: Str {
   uncle_wins      | "Uncle can fill them all up first. Try bigger appetites."
   no_sure_win     | "There's no sure win in 7 moves. Try slower chewers."
   deal_which      | "Say the moves, 3 to 7, and the deal, 1 to 100, as in: deal 5 12"
+  invite_whom     | "Say who comes and who goes, as in: invite gita for raju"
   already_in_ring | "Invite someone who isn't in the ring yet."
   not_in_ring     | "Only someone in the ring can give up a place."
 }

@@ -29,16 +29,17 @@ fn read_number(text: Str) -> u8? {
   u8.of(number)
 }
 
-fn read_person(name: Str) -> Person {
-  if name.is_empty() { fail Mistake.make_whom }
-  Person.all.first_where(person => person.name.starts_with(name)) else fail Mistake.make_whom
+// The name is in lower case, and may be cut short.
+pub fn find_person(name: Str) -> Person? {
+  if name.is_empty() { return none }
+  Person.all.first_where(person => person.name.starts_with(name))
 }
 
 fn read_entry(word: Str) -> Entry {
   (name, some(numbers)) = word.cut(':') else fail Mistake.make_whom
   (appetite, chewing) = numbers.cut(':')
   Entry {
-    person: read_person(name),
+    person: find_person(name) else fail Mistake.make_whom,
     appetite: read_number(appetite),
     chewing: read_number(chewing else "0"),
   }

@@ -35,6 +35,9 @@ More rings:
   make c:2:1 m:4 f:1:3 r:1 d:2
              Seat five friends of your choice. Each word is a name, an appetite
              from 1 to 9 and, if you like, the turns that are still to chew.
+  invite gita for raju
+             Start this ring over as your own, with Gita in Raju's place. She
+             takes the appetite and the turns to chew that he started with.
   recipe     See the make line for this ring, so that you can share it.
 The friends, with their chews numbers:
   Chintu 1, Zoya 1, Meera 2, Raju 2, Farhan 3, Gita 4, Dadi 5

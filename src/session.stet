@@ -78,6 +78,8 @@ spec fn is_allowed(session: Session, asked: Command) -> Bool {
       :own(_) => false
     }
     :choose_ring(origin) => is_playable(origin)
+    :invite(coming, going) => recipe.invite(session.game.start, coming, going) returns changed
+      and is_playable(:own(changed))
     :again | :list_rings | :recipe | :board | :help | :quit => true
   }
 }
@@ -99,6 +101,9 @@ spec fn is_obeyed(before: Session, asked: Command, after: Session) -> Bool {
     :next_ring =>
       is_at_start(after, after.puzzle.origin) and follows(before.puzzle.origin, after.puzzle.origin)
     :choose_ring(origin) => is_at_start(after, origin)
+    :invite(coming, going) => after.puzzle.origin is :own(_)
+      and is_at_start(after, after.puzzle.origin)
+      and recipe.stands_in(before.game.start, coming, going, after.game.ring)
     :hint | :peek | :list_rings | :recipe | :board | :help | :quit =>
       after.puzzle == before.puzzle and after.game == before.game and after.past == before.past
   }
@@ -149,6 +154,7 @@ fn Session.obey(edit self, line: Str) -> List<Text> {
     :again => @begin(@puzzle)
     :next_ring => @change_ring(@puzzle.origin.next() else fail Mistake.no_such_ring)
     :choose_ring(origin) => @change_ring(origin)
+    :invite(coming, going) => @change_ring(:own(recipe.invite(@game.start, coming, going)))
     :list_rings => list_rings()
     :recipe => [recipe.spell(@game.start)]
     :board => @show()

@@ -265,6 +265,38 @@ test "a made ring is won in just the moves that it announces, and its recipe sta
   expect started >= 20
 }
 
+test "an invite starts the ring over as your own, however far the game has gone" {
+  moves = each(0..=3)
+  var session = after_typing(:after_school, ["swap 5 1", "swap 1 2", "nudge 1"][..moves])
+  opening = session.respond("invite gita for chintu")
+  expect opening[0] == "=== Your own ring ==="
+  expect say(edit session, "undo") == Mistake.nothing_to_undo.message
+  _ = session.respond("swap 1 2")
+  expect session.respond("again") == opening
+  expect session.respond("make g:2:1 m:4 f:1:3 r:1 d:2") == opening
+  expect session.respond("ring 1") == start(:numbered(:after_school)).1
+}
+
+test "an invite that would leave no sure win is refused" {
+  var session = after_typing(:after_school, ["swap 5 1"])
+  before = copy session
+  expect say(edit session, "invite zoya for dadi") == Mistake.no_sure_win.message
+  expect (session.puzzle, session.game, session.past) == (before.puzzle, before.game, before.past)
+}
+
+test "an invite is answered just as the recipe would be, with that one name changed" {
+  set_time_limit(120s)
+  var session = after_typing(:after_school, [each(first_lines), "swap 1 2"])
+  line = say(edit session, "recipe")
+  for coming in Person.all.filter(person => not line.contains(person.name)) {
+    for going in Person.all.filter(person => line.contains(person.name)) {
+      var trying = copy session
+      answer = trying.respond("invite {coming.name} for {going.name}")
+      expect answer == trying.respond(line.replace(going.name, coming.name))
+    }
+  }
+}
+
 test "a dealt ring is headed, announced and won with words of its own" {
   var session = after_typing(:closing_time, ["swap 1 2"])
   opening = session.respond("deal 4 12")
@@ -345,6 +377,11 @@ test "a refused ring leaves the game, and what can be undone, as they were" {
     ("make c:10 m:4 f:1 r:1 d:2", :out_of_range),
     ("make d:1:5 m:1 r:1 z:1 c:1", :uncle_wins),
     ("make g:2 m:1:1 r:1:2 c:1 z:1", :no_sure_win),
+    ("invite farhan for 5", :invite_whom),
+    ("invite dadi for raju", :already_in_ring),
+    ("invite farhan for chintu", :not_in_ring),
+    ("invite farhan for gita", :out_of_range),
+    ("invite chintu for dadi", :uncle_wins),
   )
   expect say(edit session, line) == mistake.message
   expect (session.puzzle, session.game, session.past) == (before.puzzle, before.game, before.past)
@@ -485,6 +522,7 @@ test "help explains every command, within 80 columns" {
     "next",
     "deal",
     "make",
+    "invite",
     "recipe",
     "board",
     "help",
