@@ -155,3 +155,89 @@ test "a visit with badly written deals" with scenarios {
     "undo",
   ])
 }
+
+test "a visit that invites a friend, wins, and invites the first one back" with scenarios {
+  expect_visit("invited_and_won", "", [
+    "invite gita for raju",
+    "recipe",
+    "swap 5 1",
+    "swap 1 2",
+    "nudge 1",
+    "next",
+    "invite raju for gita",
+    "recipe",
+    "quit",
+  ])
+}
+
+test "a visit that invites a friend after some swaps, and goes back to the numbered ring"
+    with scenarios {
+  expect_visit("invited_after_swaps", "2", [
+    "swap 5 1",
+    "swap 1 2",
+    "INVITE Far FOR z",
+    "recipe",
+    "undo",
+    "swap 2 3",
+    "again",
+    "ring 2",
+    "recipe",
+  ])
+}
+
+test "a visit with invites that are refused" with scenarios {
+  expect_visit("bad_invites", "", [
+    "swap 5 1",
+    "invite",
+    "invite gita",
+    "invite gita raju",
+    "invite gita for",
+    "invite gita to raju",
+    "invite gita for 4",
+    "invite uncle for raju",
+    "invite dadi for nobody",
+    "invite gita for raju now",
+    "invite dadi for raju",
+    "invite raju for raju",
+    "invite dadi for zoya",
+    "invite gita for zoya",
+    "invite gita for gita",
+    "recipe",
+    "undo",
+  ])
+}
+
+test "a visit that invites a friend to a deal, and deals it again" with scenarios {
+  expect_visit("invited_to_a_deal", "deal 3 1", [
+    "invite meera for raju",
+    "recipe",
+    "peek",
+    "next",
+    "deal 3 1",
+    "recipe",
+  ])
+}
+
+test "a visit that invites a friend after losing a made ring" with scenarios {
+  expect_visit("invited_after_losing", "make gita:1:4 dadi:1 raju:1 meera:1 zoya:3:1", [
+    "swap 1 2",
+    "swap 4 5",
+    "nudge 2",
+    "nudge 1",
+    "invite c for z",
+    "hint",
+    "undo",
+    "recipe",
+  ])
+}
+
+test "a visit with one invite after another" with scenarios {
+  expect_visit("several_invites", "", [
+    "invite zoya for chintu",
+    "invite g for m",
+    "invite z for r",
+    "invite c for m",
+    "invite m for r",
+    "recipe",
+  ])
+}
