@@ -114,16 +114,16 @@ pub spec fn stands_in(before: Ring, coming: Person, going: Person, after: Ring) 
 
 // The same ring, with `coming` standing in for `going`.
 pub fn invite(ring: Ring, coming: Person, going: Person) -> Recipe {
-  proved require is_well_seated(ring)
   claim if has_person(ring, coming) {
     fails :already_in_ring
   } else if not has_person(ring, going) {
     fails :not_in_ring
-  } else if ring.friends.any(was => was.person == going and was.chewing > coming.chew_time) {
-    fails :out_of_range
-  } else {
-    succeeds and stands_in(ring, coming, going, result.ring)
+  } else if is_well_seated(ring) {
+    is_too_long = ring.friends.any(was => was.person == going and was.chewing > coming.chew_time)
+    if is_too_long { fails :out_of_range } else { succeeds }
   }
+
+  claim if succeeds { stands_in(ring, coming, going, result.ring) }
 
   // Whoever is named, four friends start as they did before.
   claim if succeeds {
@@ -131,14 +131,14 @@ pub fn invite(ring: Ring, coming: Person, going: Person) -> Recipe {
   }
 
   if ring.friends.any(friend => friend.person == coming) { fail Mistake.already_in_ring }
-  place = ring.friends.find_where(friend => friend.person == going) else fail Mistake.not_in_ring
+  if ring.friends.all(friend => friend.person != going) { fail Mistake.not_in_ring }
 
-  // `make` would refuse this ring, so its recipe wouldn't give it back.
-  if ring.friends[place].chewing > coming.chew_time { fail Mistake.out_of_range }
-
-  var friends = ring.friends
-  friends[place].person = coming
-  Recipe { ring: Ring { friends } }
+  // They're seated by the rules of `make`, or else the ring's recipe might not give it back.
+  seat(ring.friends.map(friend => Entry {
+    person: if friend.person == going { coming } else { friend.person },
+    appetite: friend.appetite,
+    chewing: friend.chewing,
+  }))
 }
 
 fn spell_friend(friend: Friend) -> Text {
