@@ -3,6 +3,7 @@
 ## Open questions
 The ticket for `invite` says that it works on any ring, but in these two cases that would break a
 rule that must always hold. So it's refused, in the words that `make` has for the same ring.
+Of the 5,050 invites that the numbered and dealt rings offer, 556 meet the first and 1,178 the second.
 - **What if the newcomer would have more turns to chew than their chews number?** On ring 1,
   `invite zoya for farhan` would leave Zoya, who chews 1, chewing for 3. `make` refuses that ring, so
   its recipe wouldn't give it back (rule 8). The alternatives are to cut her chewing down to 1, or

@@ -42,8 +42,13 @@ eats it, and is busy for as many turns as that friend's "chews" number.
 | `next`, `rings`, `ring 3` | go to another ring |
 | `deal 5 12` | start number 12 of the 100 rings that take 5 moves to win, or any length from 3 to 7 |
 | `make chintu:2:1 meera:4 farhan:1:3 raju:1 dadi:2` | seat five friends, each with an appetite and any turns still to chew |
+| `invite gita for raju` | start this ring over as your own, with Gita standing in for Raju |
 | `recipe` | see the `make` line for this ring, to share it |
 | `board`, `help`, `quit` | see the ring, see [the rules](src/rules.txt), or leave |
+
+An invited friend takes the place, the appetite and the turns still to chew that the other started
+with, and brings their own chews number. If `make` would refuse the new ring, so does `invite`, in
+the same words: there may be no sure win, or more to chew than the newcomer's chews number.
 
 A hint speaks of Uncle's best play, even where he may miss it. It looks ten turns ahead and he looks
 seven, so on a ring of your own it may, rarely, say that he has you, and he then lets you off.
@@ -62,17 +67,22 @@ seven, so on a ring of your own it may, rarely, say that he has you, and he then
   by just that count, until they're full.
 - A line that the game doesn't understand, or that isn't allowed, changes nothing. Any other is
   obeyed. A nudge or a swap plays that one turn. Undo restores the game as it was a move ago, as far
-  back as the start. `again`, `next`, `ring`, `deal` and `make` start the right ring. No other
-  command touches the game, and only `quit` ends the visit.
-- A refused `make` or `deal` leaves the game, and what you can undo, untouched.
+  back as the start. `again`, `next`, `ring`, `deal`, `make` and `invite` start the right ring. No
+  other command touches the game, and only `quit` ends the visit.
+- A refused `make`, `deal` or `invite` leaves the game, and what you can undo, untouched.
 - Once its words are read, a `make` is refused exactly when it doesn't name five different friends,
   or a number is out of range, or Uncle can force a win in seven turns, or you can't in seven moves,
   and for the first of those reasons. Otherwise everyone stands as they were described.
+- An invite changes just that one friend, in the ring as it started. The newcomer has the same place,
+  appetite and chewing, the other four start as they did before, and the ring is your own.
+- Once its words are read, an `invite` is refused exactly when the one who's coming is in the ring,
+  or the one who's going isn't, or the chewing is more than the newcomer's chews number, or you
+  can't force a win in seven moves.
 - Which ring a deal starts depends on its two numbers alone.
 - The search for forced wins ends, and gives the right answer over every serving and every move.
-- Every ring that starts, whether numbered, dealt or made, has five different people, with numbers
-  that `make` allows. It can be won against any play in its par, which is the number of moves that's
-  worked out for its announcement, and in no fewer.
+- Every ring that starts, whether numbered, dealt or your own, has five different people, with
+  numbers that `make` allows. It can be won against any play in its par, which is the number of moves
+  that's worked out for its announcement, and in no fewer.
 - No other serving would let Uncle force a win sooner, or hold off yours longer, within seven turns.
   Among equally good ones, he leaves you the fewest quick wins, then fills people up the most, and
   then takes the lowest bowls. So the ring alone settles his serving, and that's the one that you
