@@ -67,8 +67,10 @@ seven, so on a ring of your own it may, rarely, say that he has you, and he then
   by just that count, until they're full.
 - A line that the game doesn't understand, or that isn't allowed, changes nothing. Any other is
   obeyed. A nudge or a swap plays that one turn. Undo restores the game as it was a move ago, as far
-  back as the start. `again`, `next`, `ring`, `deal`, `make` and `invite` start the right ring. No
-  other command touches the game, and only `quit` ends the visit.
+  back as the start. `again`, `next`, `ring`, `deal`, `make` and `invite` start the ring that was
+  asked for. No other command touches the game, and only `quit` ends the visit.
+- Which ring a deal starts depends on its two numbers alone. Finding that ring in the list of 500 is
+  only tested, and so is that `deal 5` takes five moves.
 - A refused `make`, `deal` or `invite` leaves the game, and what you can undo, untouched.
 - Once its words are read, a `make` is refused exactly when it doesn't name five different friends,
   or a number is out of range, or Uncle can force a win in seven turns, or you can't in seven moves,
@@ -78,18 +80,18 @@ seven, so on a ring of your own it may, rarely, say that he has you, and he then
 - Once its words are read, an `invite` is refused exactly when the one who's coming is in the ring,
   or the one who's going isn't, or the chewing is more than the newcomer's chews number, or you
   can't force a win in seven moves.
-- Which ring a deal starts depends on its two numbers alone.
 - The search for forced wins ends, and gives the right answer over every serving and every move.
 - Every ring that starts, whether numbered, dealt or your own, has five different people, with
-  numbers that `make` allows. It can be won against any play in its par, which is the number of moves
-  that's worked out for its announcement, and in no fewer.
+  numbers that `make` allows. It can be won in the number of moves that's announced, whatever Uncle
+  does, and no quicker win is sure.
 - No other serving would let Uncle force a win sooner, or hold off yours longer, within seven turns.
-  Among equally good ones, he leaves you the fewest quick wins, then fills people up the most, and
-  then takes the lowest bowls. So the ring alone settles his serving, and that's the one that you
-  face in every game, even after an undo.
+  Among equally good ones, he leaves you the fewest moves that win soonest, then fills people up the
+  most, and then takes the lowest bowls. So the same position always gets the same serving, even
+  after an undo.
 - A hinted move wins in as many moves as the hint counts, whatever Uncle does, and no move is sure
   to win sooner. A hint says that it's too late exactly when Uncle can force a win within ten
-  turns, and so never while you can still force one.
+  turns, and so never while you can still force one. That `hint` asks about the position that you're
+  in is only tested.
 - Uncle is never in the mood to crow while you can still force a win, however slow.
 
 ## Where the proofs stop
@@ -97,11 +99,11 @@ seven, so on a ring of your own it may, rarely, say that he has you, and he then
   answer and Uncle's mood. Nothing that's printed is proved.
 - That a numbered or dealt ring has a sure win at all is checked each time that it starts, and the
   program would stop if it hadn't.
-- The pars that `rings` lists are computed. The build runs the proved search on those five, which is
-  why stet calls `won_in_par` slow, and `stet prove` fails unless all of them pass. The prover sees
-  only the list of those that passed, so the one line in src/levels.stet that makes it is trusted.
-- They cover the calls that return. Only playing a turn is proved never to panic, and only that and
-  the search are proved to end.
+- The numbers of moves that `rings` lists are checked during the build, by running the proved search
+  on those five rings, and `stet prove` fails unless all five are right. The one line that runs this
+  check, `won_in_par` in src/levels.stet, isn't itself proved. It's the line that stet calls slow.
+- They don't rule out a crash or a hang. Only playing a turn is proved never to crash, and only that
+  and the search are proved to end.
 
 ## What's only tested
 - In every game that can be played on a numbered ring, a hint has an answer, you never win after it

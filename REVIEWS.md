@@ -31,3 +31,8 @@ No bug found.
 - Memory grows with the square of one game's length. On ring 4, `n 2`, `s 2 3` and then `n 1` over
   and over never ends. It takes 3 MB at 1,000 moves, 100 MB at 10,000 and 890 MB at 30,000. Nobody
   who types their moves would get that far.
+
+### What README.md calls proved
+Two slips, made in a throwaway copy, left all 108 claims proved: a `hint` that asks about the ring as
+it started, and a `deal` that takes its ring from the wrong hundred. The committed code has neither.
+README.md now says that those two jobs are only tested.
