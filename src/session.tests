@@ -354,6 +354,18 @@ test "a hint speaks of Uncle's best play, even where he then misses it" {
   expect say(edit session, "hint") == "Psst: there's no sure win in the next 10 moves."
 }
 
+const slow_win_hint = "Psst: he can force a slow win, but he may miss it. Play on, or try undo."
+
+test "a hint doesn't give up on a game that you then win" {
+  var session =
+    after_typing(:after_school, ["deal 5 26", "invite farhan for gita", "swap 3 4", "nudge 5"])
+  hint = say(edit session, "hint")
+  _ = session.respond("swap 3 4")
+  for _ in 0..7 { _ = follow_hint(edit session) }
+  expect follow_hint(edit session).contains("YOU WIN, in 11 moves")
+  expect hint == slow_win_hint
+}
+
 test "rings mentions the other ways to get one, within 80 columns" {
   var session = after_typing(:after_school, [])
   lines = session.respond("rings")
