@@ -2,6 +2,7 @@
 import ./foresight { Foresight, is_forced_after_move, is_forced_after_serving }
 import ./ring { Ring }
 import ./turn { Move, Serving, all_moves }
+import ./uncle
 
 // How many moves a hint looks ahead. That's enough to settle any game on a numbered ring.
 pub const reach = 10
@@ -22,6 +23,11 @@ pub fn advise(edit foresight: Foresight, ring: Ring, serving: Serving) -> Advice
 
   // It says that Uncle has you exactly when he can force a win within its reach.
   claim (result == :too_late) == is_forced_after_serving(:uncle, ring, serving, 9)
+
+  // Once it says that he has you, he really does, however you play on.
+  claim if result == :too_late {
+    any later in 0..10 { uncle.really_wins(ring, serving, later) }
+  }
 
   for later in 0..reach {
     invariant every sooner in 0..later {

@@ -61,6 +61,23 @@ pub spec fn is_his_choice(ring: Ring, chosen: Serving) -> Bool {
   }
 }
 
+// Whether he wins this turn or within `later` more, however you play, when he serves as he really
+// does. That's more than being able to force a win, since he may not see it.
+pub spec fn really_wins(ring: Ring, serving: Serving, later: Int) -> Bool {
+  decreases max(later, 0)
+
+  every move: Move {
+    turn = play(ring, serving, move)
+    if turn.winner is some(winner) {
+      winner == :uncle
+    } else {
+      later > 0 and every reply: Serving {
+        if is_his_choice(turn.ring, reply) { really_wins(turn.ring, reply, later - 1) }
+      }
+    }
+  }
+}
+
 // He wins as soon as he can, and otherwise holds you off for as long as he can.
 pub fn plan(edit foresight: Foresight, ring: Ring) -> Plan {
   claim every later in 0..7 {
