@@ -28,6 +28,8 @@ Of the 5,050 invites that the numbered and dealt rings offer, 556 meet the first
 9. A refused `make`, `deal` or `invite` leaves my game, and what I can undo, untouched.
 10. Every reply comes within five seconds, and memory doesn't pile up from ring to ring.
 11. An invite changes just that one friend. The other four start as they did before.
+12. Once a hint says that he has me, he really does: unless I undo or start over, he wins, however I
+    play on.
 
 ## Other rules that a player would notice
 - A full friend with an empty mouth still eats, chews and stays full.
@@ -44,8 +46,8 @@ Of the 5,050 invites that the numbered and dealt rings offer, 556 meet the first
   with the lowest bowls. The same moves always get the same servings and words.
 - Uncle crows over a foiled plan once, when he first sees that he can force a win, and never while
   you can still force one. A hint looks further than he does, so it may know before him.
-- A hint speaks of Uncle's best play. So on a ring of your own it may, rarely, say that he has you,
-  and he then misses that slow win and lets you off.
+- A hint's warning of a slow win goes by the win's length alone, on every kind of ring. So it says
+  that he may miss it even where, as it turns out, he never does.
 - Commands and names can be in any case. A name can be cut down to its first letter, and so can
   nudge, swap, peek, hint, undo, board and quit. An empty line shows the board again.
 - Restart means again, exit means quit, rules and ? mean help, and ring alone means rings.

@@ -50,8 +50,9 @@ An invited friend takes the place, the appetite and the turns still to chew that
 with, and brings their own chews number. If `make` would refuse the new ring, so does `invite`, in
 the same words: there may be no sure win, or more to chew than the newcomer's chews number.
 
-A hint speaks of Uncle's best play, even where he may miss it. It looks ten turns ahead and he looks
-seven, so on a ring of your own it may, rarely, say that he has you, and he then lets you off.
+A hint looks ten turns ahead, counting the one that you're about to move in. If Uncle can force a win
+within eight, it says that he has you, and he does. If his quickest takes nine or ten, that's further
+than he can see, so it says that he may miss it, and you may as well play on.
 
 ## What's proved
 - A puri passes exactly the friends who are chewing, up to the first who isn't. That friend eats it,
@@ -89,9 +90,11 @@ seven, so on a ring of your own it may, rarely, say that he has you, and he then
   most, and then takes the lowest bowls. So the same position always gets the same serving, even
   after an undo.
 - A hinted move wins in as many moves as the hint counts, whatever Uncle does, and no move is sure
-  to win sooner. A hint says that it's too late exactly when Uncle can force a win within ten
-  turns, and so never while you can still force one. That `hint` asks about the position that you're
-  in is only tested.
+  to win sooner. A hint says that he has you exactly when Uncle can force a win within eight turns,
+  and warns of a slow win exactly when his quickest takes nine or ten. It does neither while you can
+  still force a win. That `hint` asks about the position that you're in is only tested.
+- From a position where a hint says that he has you, the servings that Uncle really chooses beat
+  every way of playing on.
 - Uncle is never in the mood to crow while you can still force a win, however slow.
 
 ## Where the proofs stop
@@ -107,7 +110,7 @@ seven, so on a ring of your own it may, rarely, say that he has you, and he then
 
 ## What's only tested
 - In every game that can be played on a numbered ring, a hint has an answer, you never win after it
-  has said that it's too late, and play goes in circles only if you keep passing up a sure win.
+  has warned of a slow win, and play goes in circles only if you keep passing up a sure win.
   Looking further ahead would never have saved him a game. None of that is promised on other rings.
 - Each of the 500 deals takes the moves that its name says, has a trap, and is accepted by `make`.
   No two are alike, even turned round the cart, none is a numbered ring, each hundred uses all seven
@@ -119,7 +122,7 @@ seven, so on a ring of your own it may, rarely, say that he has you, and he then
 - The printed bowls, appetites, "had" counts and tally agree with a count that's kept from the
   printed story of each turn, in games that are won, lost or played at random.
 - Nothing is hidden: changing any friend, or the serving, changes the printed board.
-- What hints and peek print, including the number of moves, "too late", "no sure win", and moves
-  that end the game.
+- What hints and peek print, including the number of moves, "he has you", "slow win", "no sure win",
+  and moves that end the game.
 - A one-word command that the game suggests is one that it takes.
 - Reading commands and arguments, the exit codes, and the wording, including which of his lines Uncle says.

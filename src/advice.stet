@@ -7,8 +7,11 @@ import ./uncle
 // How many moves a hint looks ahead. That's enough to settle any game on a numbered ring.
 pub const reach = 10
 
-// `moves` counts the one that you're about to make.
-pub type Advice = winning(move: Move, moves: Int) | too_late | unclear
+pub type Advice =
+  | winning(move: Move, moves: Int)  // `moves` counts the one that you're about to make
+  | too_late                         // Uncle can force a win, and he will
+  | slow_loss                        // he can force one, but it's so far off that he may miss it
+  | unclear
 
 pub fn advise(edit foresight: Foresight, ring: Ring, serving: Serving) -> Advice {
   claim match result {
@@ -17,12 +20,16 @@ pub fn advise(edit foresight: Foresight, ring: Ring, serving: Serving) -> Advice
       and is_forced_after_move(:you, ring, serving, move, moves - 1)
       and every later in 0..moves - 1 { not is_forced_after_serving(:you, ring, serving, later) }
     // It never gives up on a game that you could still be sure to win, however slowly.
-    :too_late => every later: Size { not is_forced_after_serving(:you, ring, serving, later) }
+    :too_late | :slow_loss => every later: Size {
+      not is_forced_after_serving(:you, ring, serving, later)
+    }
     :unclear => every later in 0..10 { not is_forced_after_serving(:you, ring, serving, later) }
   }
 
-  // It says that Uncle has you exactly when he can force a win within its reach.
-  claim (result == :too_late) == is_forced_after_serving(:uncle, ring, serving, 9)
+  // It says that Uncle has you exactly when he can force a win within eight turns, counting this
+  // one, and warns of a slow win exactly when his quickest takes nine or ten.
+  claim (result == :too_late) == is_forced_after_serving(:uncle, ring, serving, 7)
+  claim (result is :too_late | :slow_loss) == is_forced_after_serving(:uncle, ring, serving, 9)
 
   // Once it says that he has you, he really does, however you play on.
   claim if result == :too_late {
@@ -46,7 +53,12 @@ pub fn advise(edit foresight: Foresight, ring: Ring, serving: Serving) -> Advice
       }
     }
 
-    if foresight.wins_after_serving(:uncle, ring, serving, u8(later)) { return :too_late }
+    if foresight.wins_after_serving(:uncle, ring, serving, u8(later)) {
+      // He has already served for this turn, so his sight only has to cover the later ones.
+      if later > uncle.sight { return :slow_loss }
+      proof uncle.takes_a_win_in_sight(ring, serving, later)
+      return :too_late
+    }
   }
 
   :unclear

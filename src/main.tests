@@ -241,3 +241,38 @@ test "a visit with one invite after another" with scenarios {
     "recipe",
   ])
 }
+
+test "a visit that plays on after a warning of a slow win, and wins" with scenarios {
+  expect_visit("slow_win_missed", "deal 5 26", [
+    "invite farhan for gita",
+    "swap 3 4",
+    "nudge 5",
+    "hint",
+    "swap 3 4",
+    "hint",
+    "s 1 2",
+    "s 5 1",
+    "s 1 2",
+    "s 4 5",
+    "s 4 5",
+    "s 1 2",
+    "s 3 4",
+    "n 4",
+  ])
+}
+
+test "a visit in which a slow win comes into his sight" with scenarios {
+  expect_visit("slow_win_on_own_ring", "make z:2 c:4:1 d:1 f:1 m:1", [
+    "swap 3 4", "nudge 5", "swap 2 3", "hint", "undo", "hint", "nudge 1", "hint",
+  ])
+}
+
+test "a visit that asks for a hint after three bad first moves" with scenarios {
+  expect_visit("slow_wins_on_a_deal", "deal 6 81", [
+    "nudge 3", "hint", "undo", "swap 3 4", "hint", "undo", "swap 1 2", "hint", "undo", "hint",
+  ])
+}
+
+test "a visit that's told that it's too late on ring 1" with scenarios {
+  expect_visit("too_late_on_ring_1", "", ["swap 5 1", "swap 3 4", "swap 5 1", "hint"])
+}

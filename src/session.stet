@@ -264,6 +264,7 @@ fn tell_hint(found: Advice, serving: Serving) -> Text {
     :winning(move, moves) =>
       "Psst: {command.spell(move, serving)}. You can win in {moves} moves, counting that one."
     :too_late => "Psst: he has you now, whatever you do. Try undo, or again."
+    :slow_loss => "Psst: he can force a slow win, but he may miss it. Play on, or try undo."
     :unclear => "Psst: there's no sure win in the next {advice.reach} moves."
   }
 }

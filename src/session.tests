@@ -332,7 +332,9 @@ test "a hint on a very hungry ring may see no winner" {
   expect say(edit session, "hint") == "Psst: there's no sure win in the next 10 moves."
 }
 
-test "a hint speaks of Uncle's best play, even where he then misses it" {
+const slow_win_hint = "Psst: he can force a slow win, but he may miss it. Play on, or try undo."
+
+test "a hint warns that Uncle may miss a slow win, and he then does" {
   var session = after_typing(:after_school, [
     "make d:4:3 m:1:2 r:1:2 c:2 z:1",
     "s 5 1",
@@ -349,12 +351,10 @@ test "a hint speaks of Uncle's best play, even where he then misses it" {
     "n 1",
     "s 5 1",
   ])
-  expect say(edit session, "hint") == "Psst: he has you now, whatever you do. Try undo, or again."
+  expect say(edit session, "hint") == slow_win_hint
   _ = session.respond("s 4 5")
   expect say(edit session, "hint") == "Psst: there's no sure win in the next 10 moves."
 }
-
-const slow_win_hint = "Psst: he can force a slow win, but he may miss it. Play on, or try undo."
 
 test "a hint doesn't give up on a game that you then win" {
   var session =

@@ -78,6 +78,30 @@ pub spec fn really_wins(ring: Ring, serving: Serving, later: Int) -> Bool {
   }
 }
 
+// A forced win that's within his sight when he next serves stays there, so he never lets it slip.
+pub proof fn takes_a_win_in_sight(ring: Ring, serving: Serving, later: Int) {
+  require 0 <= later <= sight
+
+  claim if is_forced_after_serving(:uncle, ring, serving, later) {
+    really_wins(ring, serving, later)
+  }
+
+  decreases later
+
+  if later > 0 {
+    prove every move: Move, reply: Serving {
+      next = play(ring, serving, move).ring
+      if is_forced(:uncle, next, later) and is_his_choice(next, reply) {
+        really_wins(next, reply, later - 1)
+      }
+    } by {
+      next = play(ring, serving, move).ring
+      unfold is_his_choice(next, reply)
+      takes_a_win_in_sight(next, reply, later - 1)
+    }
+  }
+}
+
 // He wins as soon as he can, and otherwise holds you off for as long as he can.
 pub fn plan(edit foresight: Foresight, ring: Ring) -> Plan {
   claim every later in 0..7 {

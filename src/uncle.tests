@@ -50,7 +50,7 @@ fn explore(
   ring: Ring,
   edit is_finished: Map<Ring, Bool>,
   edit winners: Set<Side>,
-  edit too_late: Set<Ring>,
+  edit lost: Set<Ring>,
 ) {
   if is_finished.get(ring) is some(finished) {
     expect finished or foresight.wins(:you, ring, advice.reach)
@@ -61,7 +61,7 @@ fn explore(
   serving = plan(edit foresight, ring).serving
   hint = advice.advise(edit foresight, ring, serving)
   expect hint is not :unclear
-  if hint is :too_late { too_late.add(ring) }
+  if hint is :too_late | :slow_loss { lost.add(ring) }
 
   // He can't always see the end, but no other serving would have saved a game that you can win.
   if hint is :winning(_, _) { expect foresight.wins(:you, ring, advice.reach) }
@@ -71,12 +71,12 @@ fn explore(
     if turn.winner is some(winner) {
       winners.add(winner)
     } else {
-      explore(edit foresight, turn.ring, edit is_finished, edit winners, edit too_late)
+      explore(edit foresight, turn.ring, edit is_finished, edit winners, edit lost)
     }
 
-    // A hint looks further than he does, so it could announce a win of his that he then lets slip.
-    if hint is :too_late {
-      expect if turn.winner is some(winner) { winner == :uncle } else { too_late.has(turn.ring) }
+    // On these rings he never lets a win slip, not even one that a hint says he may miss.
+    if hint is :too_late | :slow_loss {
+      expect if turn.winner is some(winner) { winner == :uncle } else { lost.has(turn.ring) }
     }
   }
 
@@ -86,7 +86,7 @@ fn explore(
 test "no stalemates, a hint is never stumped or gives up too soon, and either side can win each ring" {
   set_time_limit(300s)
   var foresight = Foresight.new(), is_finished = Map<Ring, Bool>(), winners = Set<Side>()
-  var too_late = Set<Ring>()
-  explore(edit foresight, each(Level.all).ring(), edit is_finished, edit winners, edit too_late)
+  var lost = Set<Ring>()
+  explore(edit foresight, each(Level.all).ring(), edit is_finished, edit winners, edit lost)
   expect winners.size == 2
 }
