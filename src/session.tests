@@ -284,6 +284,12 @@ test "an invite that would leave no sure win is refused" {
   expect (session.puzzle, session.game, session.past) == (before.puzzle, before.game, before.past)
 }
 
+test "an invite with too much to chew says whose chewing that was, even once it has gone by" {
+  var session = after_typing(:after_school, ["swap 5 1", "swap 1 2", "nudge 1"][..each(0..=3)])
+  expect say(edit session, each("invite zoya for farhan", "INVITE z FOR Far"))
+    == "Farhan started chewing for 3, and Zoya only chews 1. Try another invite."
+}
+
 test "an invite is answered just as the recipe would be, with that one name changed" {
   set_time_limit(120s)
   var session = after_typing(:after_school, [each(first_lines), "swap 1 2"])
