@@ -290,17 +290,58 @@ test "an invite with too much to chew says whose chewing that was, even once it 
     == "Farhan started chewing for 3, and Zoya only chews 1. Try another invite."
 }
 
-test "an invite is answered just as the recipe would be, with that one name changed" {
-  set_time_limit(120s)
-  var session = after_typing(:after_school, [each(first_lines), "swap 1 2"])
-  line = say(edit session, "recipe")
-  for coming in Person.all.filter(person => not line.contains(person.name)) {
-    for going in Person.all.filter(person => line.contains(person.name)) {
+// What an invite should print, going by the ring as it started.
+fn answer_to_invite(started: Ring, coming: Person, going: Person) -> List<Text> {
+  if started.friends.any(friend => friend.person == coming) {
+    return ["Invite someone who isn't in the ring yet."]
+  }
+
+  was = started.friends.first_where(friend => friend.person == going)
+    else return ["Only someone in the ring can give up a place."]
+
+  if was.chewing > coming.chew_time {
+    return [
+      "{going.title} started chewing for {was.chewing}, and {coming.title} only chews "
+        + "{coming.chew_time}. Try another invite.",
+    ]
+  }
+
+  // Otherwise it's answered as the recipe would be, with that one name changed.
+  var making = after_typing(:after_school, [])
+  making.respond(recipe.spell(started).replace(going.name, coming.name))
+}
+
+fn check_every_invite(session: Session) {
+  for coming in Person.all {
+    for going in Person.all {
       var trying = copy session
       answer = trying.respond("invite {coming.name} for {going.name}")
-      expect answer == trying.respond(line.replace(going.name, coming.name))
+      expect answer == answer_to_invite(session.puzzle.origin.ring(), coming, going)
+      expect answer.all(line => line.size < 80)
+      if answer.size == 1 {
+        expect (trying.puzzle, trying.game, trying.past)
+          == (session.puzzle, session.game, session.past)
+      }
     }
   }
+}
+
+test "every invite starts its ring or gives the true reason, on each kind of ring" {
+  set_time_limit(120s)
+  check_every_invite(after_typing(:after_school, [each(first_lines), "swap 1 2"]))
+}
+
+test "every invite starts its ring or gives the true reason, in any game" (
+  deal: Deal,
+  moves: [Move?; 4],
+) {
+  set_time_limit(120s)
+  var (session, _) = start(:dealt(deal))
+  for move in moves.filter_map(drawn => drawn) {
+    if session.game.stage is :your_go(_) { _ = session.play(move) }
+  }
+
+  check_every_invite(session)
 }
 
 test "a dealt ring is headed, announced and won with words of its own" {
