@@ -276,3 +276,15 @@ test "a visit that asks for a hint after three bad first moves" with scenarios {
 test "a visit that's told that it's too late on ring 1" with scenarios {
   expect_visit("too_late_on_ring_1", "", ["swap 5 1", "swap 3 4", "swap 5 1", "hint"])
 }
+
+test "a visit with invites that leave too much to chew" with scenarios {
+  expect_visit("invites_with_too_much_to_chew", "", [
+    "invite zoya for farhan",
+    "swap 5 1",
+    "INVITE z FOR Far",
+    "make c:2:1 m:4 z:1:3 r:1 d:2",
+    "invite zoya for dadi",
+    "recipe",
+    "undo",
+  ])
+}

@@ -1,4 +1,5 @@
 // The reasons for refusing a line, each with what the player is told.
+import ./ring { Person }
 
 pub table Mistake | message: Str {
   unknown_command | "Uncle didn't catch that. Try nudge 3, swap 1 2, or help."
@@ -17,4 +18,16 @@ pub table Mistake | message: Str {
   invite_whom     | "Say who comes and who goes, as in: invite gita for raju"
   already_in_ring | "Invite someone who isn't in the ring yet."
   not_in_ring     | "Only someone in the ring can give up a place."
+}
+
+// The reasons for refusing an invite that have to name the two friends.
+pub type BadInvite =
+  | too_much_to_chew(coming: Person, going: Person, chewing: u8)  // as the ring started
+
+pub fn BadInvite.message(self) -> Text {
+  reason = match self {
+    :too_much_to_chew(coming, going, chewing) => "{going.title} started chewing for {chewing}, and {coming.title} only chews {coming.chew_time}."
+  }
+
+  "{reason} Try another invite."
 }

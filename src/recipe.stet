@@ -1,6 +1,6 @@
 // A ring written as one line, so that players can share it.
 import ./game { has_five_people }
-import ./mistake { Mistake }
+import ./mistake { BadInvite, Mistake }
 import ./ring { Friend, Person, Ring, place_count }
 
 const max_appetite = 9
@@ -119,8 +119,16 @@ pub fn invite(ring: Ring, coming: Person, going: Person) -> Recipe {
   } else if not has_person(ring, going) {
     fails :not_in_ring
   } else if is_well_seated(ring) {
-    is_too_long = ring.friends.any(was => was.person == going and was.chewing > coming.chew_time)
-    if is_too_long { fails :out_of_range } else { succeeds }
+    every was in ring.friends {
+      if was.person == going {
+        if was.chewing > coming.chew_time {
+          fails :too_much_to_chew(newcomer, leaver, chewing)
+            and (newcomer, leaver, chewing) == (coming, going, was.chewing)
+        } else {
+          succeeds
+        }
+      }
+    }
   }
 
   claim if succeeds { stands_in(ring, coming, going, result.ring) }
@@ -131,7 +139,10 @@ pub fn invite(ring: Ring, coming: Person, going: Person) -> Recipe {
   }
 
   if ring.friends.any(friend => friend.person == coming) { fail Mistake.already_in_ring }
-  if ring.friends.all(friend => friend.person != going) { fail Mistake.not_in_ring }
+  leaving = ring.friends.first_where(friend => friend.person == going) else fail Mistake.not_in_ring
+  if leaving.chewing > coming.chew_time {
+    fail BadInvite.too_much_to_chew(coming, going, leaving.chewing)
+  }
 
   // They're seated by the rules of `make`, or else the ring's recipe might not give it back.
   seat(ring.friends.map(friend => Entry {

@@ -93,5 +93,5 @@ test "the one who's coming is checked before the one who's going" {
 
 test "a newcomer can take over as much chewing as their chews number, and no more" {
   expect invited(:zoya, :chintu) == "make zoya:2:1 meera:4 farhan:1:3 raju:1 dadi:2"
-  expect invited(:zoya, :farhan) fails :out_of_range
+  expect invited(:zoya, :farhan) fails :too_much_to_chew(:zoya, :farhan, 3)
 }

@@ -6,7 +6,7 @@ import ./foresight { Foresight }
 import ./fuss
 import ./game { Game }
 import ./levels { Level }
-import ./mistake { Mistake }
+import ./mistake { BadInvite, Mistake }
 import ./puzzle { Origin, Puzzle, is_playable, solve }
 import ./recipe
 import ./story
@@ -130,7 +130,12 @@ pub fn Session.respond(edit self, line: Str) -> List<Text> uses nothing {
     identical(self, old self)
   }
 
-  @obey(line) catch mistake { [mistake.message] }
+  @obey(line) catch refusal {
+    match refusal {
+      Mistake(mistake) => [mistake.message]
+      BadInvite(invite) => [invite.message()]
+    }
+  }
 }
 
 fn Session.obey(edit self, line: Str) -> List<Text> {

@@ -430,19 +430,22 @@ test "one move is never called 1 moves" {
 test "a refused ring leaves the game, and what can be undone, as they were" {
   var session = after_typing(:office_crowd, ["n 4", "s 4 5"])
   before = copy session
-  (line, mistake) = each(
-    ("make", Mistake.make_whom),
-    ("deal 5 101", :deal_which),
-    ("make c:10 m:4 f:1 r:1 d:2", :out_of_range),
-    ("make d:1:5 m:1 r:1 z:1 c:1", :uncle_wins),
-    ("make g:2 m:1:1 r:1:2 c:1 z:1", :no_sure_win),
-    ("invite farhan for 5", :invite_whom),
-    ("invite dadi for raju", :already_in_ring),
-    ("invite farhan for chintu", :not_in_ring),
-    ("invite farhan for gita", :out_of_range),
-    ("invite chintu for dadi", :uncle_wins),
+  (line, message) = each(
+    ("make", Mistake.make_whom.message),
+    ("deal 5 101", Mistake.deal_which.message),
+    ("make c:10 m:4 f:1 r:1 d:2", Mistake.out_of_range.message),
+    ("make d:1:5 m:1 r:1 z:1 c:1", Mistake.uncle_wins.message),
+    ("make g:2 m:1:1 r:1:2 c:1 z:1", Mistake.no_sure_win.message),
+    ("invite farhan for 5", Mistake.invite_whom.message),
+    ("invite dadi for raju", Mistake.already_in_ring.message),
+    ("invite farhan for chintu", Mistake.not_in_ring.message),
+    (
+      "invite farhan for gita",
+      "Gita started chewing for 4, and Farhan only chews 3. Try another invite.",
+    ),
+    ("invite chintu for dadi", Mistake.uncle_wins.message),
   )
-  expect say(edit session, line) == mistake.message
+  expect say(edit session, line) == message
   expect (session.puzzle, session.game, session.past) == (before.puzzle, before.game, before.past)
 }
 
