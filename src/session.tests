@@ -290,6 +290,12 @@ test "an invite with too much to chew says whose chewing that was, even once it 
     == "Farhan started chewing for 3, and Zoya only chews 1. Try another invite."
 }
 
+test "an invite that would let Uncle win suggests another invite, and not bigger appetites" {
+  var session = after_typing(:office_crowd, [])
+  expect say(edit session, each("invite chintu for dadi", "Invite C for d"))
+    == "With Chintu for Dadi, Uncle can fill them all up first. Try another invite."
+}
+
 // What an invite should print, going by the ring as it started.
 fn answer_to_invite(started: Ring, coming: Person, going: Person) -> List<Text> {
   if started.friends.any(friend => friend.person == coming) {
