@@ -312,9 +312,18 @@ fn answer_to_invite(started: Ring, coming: Person, going: Person) -> List<Text> 
     ]
   }
 
-  // Otherwise it's answered as the recipe would be, with that one name changed.
+  // Otherwise it fares as the recipe would, with that one name changed. Each of make's refusals
+  // needs words here that suit an invite.
   var making = after_typing(:after_school, [])
-  making.respond(recipe.spell(started).replace(going.name, coming.name))
+  made = making.respond(recipe.spell(started).replace(going.name, coming.name))
+  match made {
+    ["=== Your own ring ===", ..] | ["There's no sure win in 7 moves. Try slower chewers."] => made
+    ["Uncle can fill them all up first. Try bigger appetites."] => [
+      "With {coming.title} for {going.title}, Uncle can fill them all up first. "
+        + "Try another invite.",
+    ]
+    else => panic("an invite has no words for {made}")
+  }
 }
 
 fn check_every_invite(session: Session) {
