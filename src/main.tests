@@ -288,3 +288,18 @@ test "a visit with invites that leave too much to chew" with scenarios {
     "undo",
   ])
 }
+
+test "a visit with invites that would let Uncle win" with scenarios {
+  expect_visit("invites_that_let_uncle_win", "2", [
+    "nudge 4",
+    "invite c for d",
+    "invite chintu for raju",
+    "make g:1:4 c:1 r:1 m:1 z:3:1",
+    "invite farhan for gita",
+    "invite chintu for gita",
+    "invite raju for gita",
+    "recipe",
+    "undo",
+    "invite chintu for zoya",
+  ])
+}

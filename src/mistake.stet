@@ -23,10 +23,14 @@ pub table Mistake | message: Str {
 // The reasons for refusing an invite that have to name the two friends.
 pub type BadInvite =
   | too_much_to_chew(coming: Person, going: Person, chewing: u8)  // as the ring started
+  | lets_uncle_win(coming: Person, going: Person)
 
 pub fn BadInvite.message(self) -> Text {
   reason = match self {
-    :too_much_to_chew(coming, going, chewing) => "{going.title} started chewing for {chewing}, and {coming.title} only chews {coming.chew_time}."
+    :too_much_to_chew(coming, going, chewing) => "{going.title} started chewing for {chewing}, "
+      + "and {coming.title} only chews {coming.chew_time}."
+    :lets_uncle_win(coming, going) =>
+      "With {coming.title} for {going.title}, Uncle can fill them all up first."
   }
 
   "{reason} Try another invite."

@@ -2,13 +2,14 @@
 import ./advice { Advice }
 import ./board
 import ./command { Command }
-import ./foresight { Foresight }
+import ./foresight { Foresight, is_forced }
 import ./fuss
 import ./game { Game }
 import ./levels { Level }
 import ./mistake { BadInvite, Mistake }
 import ./puzzle { Origin, Puzzle, is_playable, solve }
 import ./recipe
+import ./ring { Person }
 import ./story
 import ./turn { Move, Serving, Side, all_moves }
 import ./uncle
@@ -159,7 +160,7 @@ fn Session.obey(edit self, line: Str) -> List<Text> {
     :again => @begin(@puzzle)
     :next_ring => @change_ring(@puzzle.origin.next() else fail Mistake.no_such_ring)
     :choose_ring(origin) => @change_ring(origin)
-    :invite(coming, going) => @change_ring(:own(recipe.invite(@game.start, coming, going)))
+    :invite(coming, going) => @invite(coming, going)
     :list_rings => list_rings()
     :recipe => [recipe.spell(@game.start)]
     :board => @show()
@@ -186,6 +187,25 @@ fn Session.change_ring(edit self, origin: Origin) -> List<Text> {
   puzzle = solve(edit foresight, origin)
   @foresight = foresight
   @begin(puzzle)
+}
+
+fn Session.invite(edit self, coming: Person, going: Person) -> List<Text> {
+  claim if fails { identical(self, old self) }
+
+  // A ring that can be seated is refused only for a reason that's true of it.
+  claim if recipe.invite(old @game.start, coming, going) returns changed {
+    if is_forced(:you, changed.ring, 7) {
+      succeeds
+    } else if is_forced(:uncle, changed.ring, 7) {
+      fails :lets_uncle_win(newcomer, leaver) and (newcomer, leaver) == (coming, going)
+    } else {
+      fails :no_sure_win
+    }
+  }
+
+  @change_ring(:own(recipe.invite(@game.start, coming, going))) catch Mistake.uncle_wins {
+    fail BadInvite.lets_uncle_win(coming, going)
+  }
 }
 
 fn Session.begin(edit self, puzzle: Puzzle) -> List<Text> {

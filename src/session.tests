@@ -458,7 +458,10 @@ test "a refused ring leaves the game, and what can be undone, as they were" {
       "invite farhan for gita",
       "Gita started chewing for 4, and Farhan only chews 3. Try another invite.",
     ),
-    ("invite chintu for dadi", Mistake.uncle_wins.message),
+    (
+      "invite chintu for dadi",
+      "With Chintu for Dadi, Uncle can fill them all up first. Try another invite.",
+    ),
   )
   expect say(edit session, line) == message
   expect (session.puzzle, session.game, session.past) == (before.puzzle, before.game, before.past)
