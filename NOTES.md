@@ -1,17 +1,7 @@
 # Notes
 
 ## Open questions
-The ticket for `invite` says that it works on any ring, but in these two cases that would break a
-rule that must always hold. So it's refused, in the words that `make` has for the same ring.
-Of the 5,050 invites that the numbered and dealt rings offer, 556 meet the first and 1,178 the second.
-- **What if the newcomer would have more turns to chew than their chews number?** On ring 1,
-  `invite zoya for farhan` would leave Zoya, who chews 1, chewing for 3. `make` refuses that ring, so
-  its recipe wouldn't give it back (rule 8). The alternatives are to cut her chewing down to 1, or
-  to let `make` take such rings too.
-- **What if the new ring has no sure win in seven moves?** On ring 1, `invite zoya for dadi` is one.
-  There'd be no win to announce (rule 5), or at best a slower one, whose recipe `make` refuses
-  (rule 8). `make`'s words may suggest bigger appetites, which `invite` can't give, so the owner may
-  want others.
+None.
 
 ## Rules that must always hold
 1. A puri passes a friend exactly when that friend is chewing.
@@ -30,6 +20,7 @@ Of the 5,050 invites that the numbered and dealt rings offer, 556 meet the first
 11. An invite changes just that one friend. The other four start as they did before.
 12. Once a hint says that he has me, he really does: unless I undo or start over, he wins, however I
     play on.
+13. A refused `invite` gives the true reason, with the right names and numbers.
 
 ## Other rules that a player would notice
 - A full friend with an empty mouth still eats, chews and stays full.
@@ -61,8 +52,10 @@ Of the 5,050 invites that the numbered and dealt rings offer, 556 meet the first
   appetite and chewing that Raju started with, and her own chews number. The names can be cut short,
   but `invite` and `for` can't, and a place's number isn't a name.
 - `invite` is refused for the first of these that applies: it isn't `invite`, a name, `for` and a
-  name; the one who's coming is in the ring; the one who's going isn't; `make` would refuse the new
-  ring.
+  name; the one who's coming is in the ring; the one who's going isn't; the one who's going started
+  with more turns to chew than the newcomer's chews number; Uncle can force a win within seven turns;
+  you can't force one within seven moves. The refusals for chewing and for Uncle's win name both
+  friends as the board does, however they were typed, and suggest another invite.
 - `deal 5` means `deal 5 1`. No two of the 500 deals are alike, even turned round the cart, and none
   is a numbered ring. `make` accepts each, and each hundred uses all seven friends. Each has a trap:
   a first move after which Uncle has won, or a hint says that he has you.

@@ -47,8 +47,8 @@ eats it, and is busy for as many turns as that friend's "chews" number.
 | `board`, `help`, `quit` | see the ring, see [the rules](src/rules.txt), or leave |
 
 An invited friend takes the place, the appetite and the turns still to chew that the other started
-with, and brings their own chews number. If `make` would refuse the new ring, so does `invite`, in
-the same words: there may be no sure win, or more to chew than the newcomer's chews number.
+with, and brings their own chews number. An invite is refused, with the reason, if those turns
+are more than the newcomer's chews number, or the new ring has no sure win in seven moves.
 
 A hint looks ten turns ahead, counting the one that you're about to move in. If Uncle can force a win
 within eight, it says that he has you, and he does. If his quickest takes nine or ten, that's further
@@ -80,7 +80,9 @@ than he can see, so it says that he may miss it, and you may as well play on.
   appetite and chewing, the other four start as they did before, and the ring is your own.
 - Once its words are read, an `invite` is refused exactly when the one who's coming is in the ring,
   or the one who's going isn't, or the chewing is more than the newcomer's chews number, or you
-  can't force a win in seven moves.
+  can't force a win in seven moves, and for the first of those reasons. It's put down to Uncle
+  exactly when he can force a win in seven turns. A refusal that names two friends has the right two,
+  and any chewing in it is what the one who's going started with. Its wording is only tested.
 - The search for forced wins ends, and gives the right answer over every serving and every move.
 - Every ring that starts, whether numbered, dealt or your own, has five different people, with
   numbers that `make` allows. It can be won in the number of moves that's announced, whatever Uncle

@@ -38,6 +38,8 @@ More rings:
   invite gita for raju
              Start this ring over as your own, with Gita in Raju's place. She
              takes the appetite and the turns to chew that he started with.
+             It's refused if the newcomer would have too much to chew, or the
+             new ring has no sure win in seven moves.
   recipe     See the make line for this ring, so that you can share it.
 The friends, with their chews numbers:
   Chintu 1, Zoya 1, Meera 2, Raju 2, Farhan 3, Gita 4, Dadi 5

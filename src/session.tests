@@ -612,6 +612,11 @@ test "help explains every command, within 80 columns" {
   expect lines.all(line => line.size < 80)
 }
 
+test "help warns of the two ways in which an invited ring is refused" {
+  var session = after_typing(:after_school, [])
+  expect say(edit session, "help").contains(each("too much to chew", "no sure win in seven moves"))
+}
+
 test "help lists the seven friends with their chews numbers" {
   var session = after_typing(:after_school, [])
   person = each(Person.all)
