@@ -1,4 +1,5 @@
 import random
+import tasks
 import ./deals { Deal }
 import ./helpers { bowls_on }
 import ./ring { Friend, Person, Place, Ring }
@@ -202,6 +203,17 @@ test "undo takes back even the last move, and the same move then gets the same a
     expect say(edit session, "undo").ends_with(before)
     expect say(edit session, "swap 1 2") == answer
   }
+}
+
+test "a game of 30,000 moves fits in 100 MB, and can be undone to its start" {
+  set_time_limit(120s)
+  tasks.isolated(limits: tasks.Limits { memory: 100_000_000 }, () => {
+    var session = after_typing(:wedding_party, ["n 2", "s 2 3"])
+    for _ in 2..30_000 { _ = session.respond("n 1") }
+    expect say(edit session, "board").contains("60002 served = 60000 eaten by friends + 2 in bowls")
+    for _ in 0..30_000 { _ = session.respond("undo") }
+    expect session.game == after_typing(:wedding_party, []).game
+  })
 }
 
 test "again, next and ring each start afresh" {
