@@ -16,11 +16,15 @@ import ./uncle
 
 const rules: Str = embed "rules.txt"
 
+// An entry for each move. A plain value owns no memory, so a late entry is no bigger than an early
+// one.
+type History<Entry: Plain> = List<Entry>
+
 pub type Session {
   puzzle: Puzzle,
   game: Game,
   favorite: Side? = none,          // who Uncle thought would win, when he last served
-  past: List<(Game, Side?)> = [],  // those two before each move, for undo
+  past: History<(Game, Side?)> = [],  // those two before each move, for undo
   foresight: Foresight,            // what has been worked out about this ring, and no other
   pub readonly has_left: Bool = false,
 }
