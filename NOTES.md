@@ -21,6 +21,7 @@ None.
 12. Once a hint says that he has me, he really does: unless I undo or start over, he wins, however I
     play on.
 13. A refused `invite` gives the true reason, with the right names and numbers.
+14. A game's memory grows no faster than its number of moves.
 
 ## Other rules that a player would notice
 - A full friend with an empty mouth still eats, chews and stays full.

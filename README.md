@@ -121,6 +121,10 @@ than he can see, so it says that he may miss it, and you may as well play on.
   numbered and dealt ring, and for random ones. That it then gets the same servings is proved above.
 - The slowest hint that we could find comes within five seconds. It takes under one. No search is
   carried over from ring to ring. Measured by hand, long games on the hungriest rings take 90 MB.
+- A game of 30,000 moves fits in 100 MB, and can be undone to its start. Measured by hand, it takes
+  6 MB. The compiler checks that what undo keeps for a move has a fixed size, about 130 bytes.
+- Every invite on seven rings, and in random games on dealt ones, prints the new ring or the true
+  reason, with the right names and numbers.
 - The printed bowls, appetites, "had" counts and tally agree with a count that's kept from the
   printed story of each turn, in games that are won, lost or played at random.
 - Nothing is hidden: changing any friend, or the serving, changes the printed board.

@@ -51,7 +51,7 @@ fn column(game: Game, upper: Place, lower: Place) -> List<Text> {
 }
 
 fn tally(game: Game) -> Text {
-  "Puris: {game.served} served = {game.eaters.size} eaten by friends"
+  "Puris: {game.served} served = {game.eaten.sum()} eaten by friends"
     + " + {game.stage.puris_in_bowls()} in bowls + {game.stage.puris_for_uncle()} for Uncle"
 }
 

@@ -33,21 +33,24 @@ pub fn Stage.puris_for_uncle(self) -> Int {
   if self is :over(:you, _) { 1 } else { 0 }
 }
 
+// How many puris each Person has eaten.
+pub type Eaten = [Size; Person.all.size]
+
 pub type Game {
   pub readonly start: Ring,
   pub readonly ring: Ring,
   pub readonly stage: Stage,
   pub readonly moves: Int,
   pub readonly served: Int,
-  pub readonly eaters: List<Person>,  // an entry for each puri that a friend has eaten
+  pub readonly eaten: Eaten,
 }
   // Every puri is in a bowl, in a friend or in Uncle.
-  claim @served == @stage.puris_in_bowls() + @eaters.size + @stage.puris_for_uncle()
+  claim @served == @stage.puris_in_bowls() + @eaten.sum() + @stage.puris_for_uncle()
   // He serves two for every move that you get.
   claim @served == 2 * (@moves + if @stage is :your_go(_) { 1 } else { 0 })
   // Wherever a friend now stands, their appetite has fallen by just the puris counted against them.
   claim if has_five_people(@start) {
-    has_five_people(@ring) and appetites_agree(@start, @ring, @eaters)
+    has_five_people(@ring) and appetites_agree(@start, @ring, @eaten)
   }
 
 pub spec fn has_five_people(ring: Ring) -> Bool {
@@ -58,11 +61,11 @@ pub spec fn has_five_people(ring: Ring) -> Bool {
   }
 }
 
-spec fn appetites_agree(start: Ring, now: Ring, eaters: [Person]) -> Bool {
+spec fn appetites_agree(start: Ring, now: Ring, eaten: Eaten) -> Bool {
   every friend in now.friends {
     any was in start.friends {
       was.person == friend.person
-        and friend.appetite == max(Int(was.appetite) - eaters.count_of(friend.person), 0)
+        and friend.appetite == max(Int(was.appetite) - eaten[Int(friend.person)], 0)
     }
   }
 }
@@ -76,19 +79,19 @@ pub fn Game.new(ring: Ring) -> Game {
   claim result.ring == ring and result.start == ring
   claim result.stage == :uncles_go and result.moves == 0
 
-  Game { start: ring, ring, stage: :uncles_go, moves: 0, served: 0, eaters: [] }
+  Game { start: ring, ring, stage: :uncles_go, moves: 0, served: 0, eaten: [0; Person.all.size] }
 }
 
 pub fn Game.eaten_by(self, person: Person) -> Int {
-  claim result == @eaters.count_of(person)
+  claim result == @eaten[Int(person)]
 
-  @eaters.count(eater => eater == person)
+  @eaten[Int(person)]
 }
 
 pub fn Game.serve(edit self, serving: Serving) {
   require @stage is :uncles_go
   claim @stage == :your_go(serving) and @ring == old @ring
-  claim @moves == old @moves and @eaters == old @eaters and @start == old @start
+  claim @moves == old @moves and @eaten == old @eaten and @start == old @start
 
   @served += 2
   @stage = :your_go(serving)
@@ -117,8 +120,7 @@ pub fn Game.make_move(edit self, move: Move) -> Turn {
     has_first = stops_at(person, first_ring(old @ring, move), result.trip)
     has_second = result.next_trip is some(next)
       and stops_at(person, second_ring(old @ring, move, result.trip), next)
-    @eaters.count_of(person)
-      == (old @eaters).count_of(person) + one_if(has_first) + one_if(has_second)
+    @eaten[Int(person)] == (old @eaten)[Int(person)] + one_if(has_first) + one_if(has_second)
   }
 
   claim @stage.puris_for_uncle()
@@ -135,18 +137,16 @@ pub fn Game.make_move(edit self, move: Move) -> Turn {
   prove if has_five_people(@ring) { has_five_people(first_ring(@ring, move)) }
   prove if has_five_people(@ring) { has_five_people(turn.ring) }
 
-  if turn.trip.eaten_at() is some(place) { @eaters.push(turn.ring.friends[place].person) }
-  if turn.next_trip?.eaten_at() is some(place) { @eaters.push(turn.ring.friends[place].person) }
+  if turn.trip.eaten_at() is some(place) { @eaten[Int(turn.ring.friends[place].person)] += 1 }
+  if turn.next_trip?.eaten_at() is some(place) { @eaten[Int(turn.ring.friends[place].person)] += 1 }
 
   // Each friend's appetite agreed with their count where they stood once the move was made.
-  prove if has_five_people(@start) {
-    appetites_agree(@start, first_ring(@ring, move), old @eaters)
-  }
+  prove if has_five_people(@start) { appetites_agree(@start, first_ring(@ring, move), old @eaten) }
 
   prove if has_five_people(@start) {
     every place in 0..5 {
       was = first_ring(@ring, move).friends[place]
-      eaten = @eaters.count_of(was.person) - (old @eaters).count_of(was.person)
+      eaten = @eaten[Int(was.person)] - (old @eaten)[Int(was.person)]
       eaten >= 0 and turn.ring.friends[place].appetite == max(Int(was.appetite) - eaten, 0)
     }
   }

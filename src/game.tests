@@ -8,7 +8,7 @@ test "the puri that wasn't nudged is still in its bowl when you win" {
 
   _ = game.make_move(:nudge(:second))
   expect game.stage == :over(:you, 1)
-  expect game.served == 2 and game.eaters.is_empty() and game.stage.puris_for_uncle() == 1
+  expect game.served == 2 and game.eaten.sum() == 0 and game.stage.puris_for_uncle() == 1
 }
 
 test "each appetite falls by what that friend is said to have eaten" (
@@ -26,6 +26,6 @@ test "each appetite falls by what that friend is said to have eaten" (
       expect now?.appetite == u8(max(Int(start.appetite) - game.eaten_by(start.person), 0))
     }
 
-    expect game.ring.friends.sum(friend => game.eaten_by(friend.person)) == game.eaters.size
+    expect game.ring.friends.sum(friend => game.eaten_by(friend.person)) == game.eaten.sum()
   }
 }

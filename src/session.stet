@@ -23,9 +23,9 @@ type History<Entry: Plain> = List<Entry>
 pub type Session {
   puzzle: Puzzle,
   game: Game,
-  favorite: Side? = none,          // who Uncle thought would win, when he last served
+  favorite: Side? = none,             // who Uncle thought would win, when he last served
   past: History<(Game, Side?)> = [],  // those two before each move, for undo
-  foresight: Foresight,            // what has been worked out about this ring, and no other
+  foresight: Foresight,               // what has been worked out about this ring, and no other
   pub readonly has_left: Bool = false,
 }
   claim is_fair(@puzzle, @game)
