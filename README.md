@@ -119,10 +119,10 @@ than he can see, so it says that he may miss it, and you may as well play on.
   friends, and none has changed.
 - A recipe reads back as the same ring: for every friend, place and pair of numbers, for every
   numbered and dealt ring, and for random ones. That it then gets the same servings is proved above.
-- The slowest hint that we could find comes within five seconds. It takes under one. No search is
+- The slowest hint that we could find comes within five seconds. It takes about one. No search is
   carried over from ring to ring. Measured by hand, long games on the hungriest rings take 90 MB.
 - A game of 30,000 moves fits in 100 MB, and can be undone to its start. Measured by hand, it takes
-  6 MB. The compiler checks that what undo keeps for a move has a fixed size, about 130 bytes.
+  5 MB. The compiler checks that what undo keeps for a move has a fixed size, about 130 bytes.
 - Every invite on seven rings, and in random games on dealt ones, prints the new ring or the true
   reason, with the right names and numbers.
 - The printed bowls, appetites, "had" counts and tally agree with a count that's kept from the

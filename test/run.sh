@@ -26,7 +26,9 @@ expect_text 'Move 1:'
 yes "$(printf 'swap 1 2\nhint\nundo')" | head -n 30000 | "$PROGRAM" 5 | tail -n 1 > out
 expect_text 'Move 1:'
 
-# The slowest hint that a random search found, and a refusal that takes a full search.
+# The slowest hints that random searches found, and a refusal that takes a full search.
+printf '%s\n' 'n 1' 's 1 2' hint | timeout 5 "$PROGRAM" make c:9:1 z:9 m:9:2 r:7:2 d:9:3 > out
+expect_text 'no sure win in the next 10 moves'
 printf '%s\n' 's 1 2' 's 4 5' hint | timeout 5 "$PROGRAM" make z:9 c:9:1 m:9:2 d:9:3 r:9:2 > out
 expect_text 'no sure win in the next 10 moves'
 echo 'make c:9 z:9 m:9 r:9 f:9' | timeout 5 "$PROGRAM" > out
