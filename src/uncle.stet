@@ -96,7 +96,6 @@ pub proof fn takes_a_win_in_sight(ring: Ring, serving: Serving, later: Int) {
       }
     } by {
       next = play(ring, serving, move).ring
-      unfold is_his_choice(next, reply)
       takes_a_win_in_sight(next, reply, later - 1)
     }
   }
