@@ -195,6 +195,7 @@ fn Session.change_ring(edit self, origin: Origin) -> List<Text> {
 
 fn Session.invite(edit self, coming: Person, going: Person) -> List<Text> {
   claim if fails { identical(self, old self) }
+  claim if succeeds { is_obeyed(old self, :invite(coming, going), self) }
 
   // A ring that can be seated is refused only for a reason that's true of it.
   claim if recipe.invite(old @game.start, coming, going) returns changed {
