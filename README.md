@@ -82,7 +82,8 @@ than he can see, so it says that he may miss it, and you may as well play on.
   or the one who's going isn't, or the chewing is more than the newcomer's chews number, or you
   can't force a win in seven moves, and for the first of those reasons. It's put down to Uncle
   exactly when he can force a win in seven turns. A refusal that names two friends has the right two,
-  and any chewing in it is what the one who's going started with. Its wording is only tested.
+  and any chewing in it is what the one who's going started with. That this refusal is then printed,
+  and in what words, is only tested.
 - The search for forced wins ends, and gives the right answer over every serving and every move.
 - Every ring that starts, whether numbered, dealt or your own, has five different people, with
   numbers that `make` allows. It can be won in the number of moves that's announced, whatever Uncle
