@@ -303,3 +303,49 @@ test "a visit with invites that would let Uncle win" with scenarios {
     "invite chintu for zoya",
   ])
 }
+
+test "a visit that wins ring 1 by names and letters, and goes on to the next" with scenarios {
+  expect_visit("ring_1_won_by_name", "", [
+    "swap dadi chintu", "S m D", "h", "p", "nudge mee", "nudge 1", "hint", "peek", "swap 1 2",
+    "next", "u",
+  ])
+}
+
+test "a visit that wins the last ring, and finds no next one" with scenarios {
+  expect_visit("last_ring_won", "5", [
+    "s 5 1", "s 1 5", "s 3 4", "s 5 1", "s 3 4", "s 1 2", "n 1", "next", "rings", "undo", "hint",
+  ])
+}
+
+test "a visit that wins deal 100, and goes on to deal 1" with scenarios {
+  expect_visit("last_deal_won", "deal 3 100", [
+    "swap 4 5", "swap 1 2", "nudge 4", "again", "next", "recipe", "deal 4", "ring",
+  ])
+}
+
+test "a visit with mistyped lines, which ends at exit" with scenarios {
+  expect_visit("mistyped_lines", "", [
+    "dance", "nudge", "nudge 3", "nudge zoya", "n 6", "swap 1", "swap uncle 2", "swap 1 3",
+    "swap 2 2", "ring 0", "ring six", "quit now", "undo", "", "exit", "board",
+  ])
+}
+
+test "a visit that takes moves back, loses, and restarts" with scenarios {
+  expect_visit("ring_2_lost_with_undo", "2", [
+    "swap 1 2", "undo", "swap 1 2", "swap 1 2", "undo", "swap 1 2", "swap 1 2", "peek", "swap 1 2",
+    "nudge 1", "b", "restart", "q",
+  ])
+}
+
+test "a visit with signs and leading zeros in its numbers" with scenarios {
+  expect_visit("signed_numbers", "", [
+    "nudge +1",
+    "ring 02",
+    "make c:-1 m:4 f:1 r:1 d:2",
+    "make c:2:99999999999999999999 m:4 f:1 r:1 d:2",
+    "make c:+2:01 m:04 f:1:3 r:1 d:2",
+    "recipe",
+  ])
+}
+
+test "a visit that asks for help" with scenarios { expect_visit("help", "", ["?"]) }
