@@ -1,21 +1,47 @@
 import random
 import tasks
 import ./deals { Deal }
-import ./helpers { bowls_on }
+import ./helpers { bowls_on, ring_of }
 import ./ring { Friend, Person, Place, Ring }
+
+fn start_on(ring: Str) -> (Session, List<Text>) {
+  :choose_ring(origin) = command.parse(ring, ring_of([0; 5])) else panic("{ring} isn't a ring")
+  start(origin)
+}
+
+// A session that starts on a ring, such as "ring 2" or "deal 5 12", and is then given these lines.
+fn playing(ring: Str, lines: [Str] = []) -> Session {
+  var (session, _) = start_on(ring)
+  for line in lines { _ = session.respond(line) }
+  session
+}
+
+// What's printed when a session starts on that ring.
+fn opening_of(ring: Str) -> List<Text> { start_on(ring).1 }
+
+// The reply to a line for which the game in progress doesn't matter.
+fn reply_to(line: Str) -> List<Text> {
+  var session = playing("ring 1")
+  session.respond(line)
+}
+
+// Whether the ring, the game and what can be undone are all as they were.
+fn is_untouched(session: Session, before: Session) -> Bool {
+  (session.puzzle, session.game, session.past) == (before.puzzle, before.game, before.past)
+}
 
 fn say(edit session: Session, line: Str) -> Text { session.respond(line).join("\n") }
 
 test "a line that's refused doesn't use up the move" {
-  var (session, _) = start(:numbered(:after_school))
-  before = session.game
+  var session = playing("ring 1")
+  before = copy session
   line = each("dance", "nudge", "nudge 3", "swap 1 3", "swap 2 2", "undo", "ring 0", "ring 6")
   expect session.respond(line).size == 1
-  expect session.game == before
+  expect is_untouched(session, before)
 }
 
 test "careless play fills everyone up, and then no more moves are taken" {
-  var (session, _) = start(:numbered(:office_crowd))
+  var session = playing("ring 2")
   var said = ""
   while session.game.stage is :your_go(_) { said = say(edit session, "swap 1 2") }
   expect said.contains("UNCLE WINS")
@@ -24,14 +50,14 @@ test "careless play fills everyone up, and then no more moves are taken" {
 
 test "the prompt counts the moves, and offers a nudge for each bowl that has a puri" {
   swapping = "or swap two neighbors, as in swap 1 2."
-  var session = after_typing(:wedding_party, ["n 2"])
+  var session = playing("ring 4", ["n 2"])
   expect session.respond("").last() == "Move 2: nudge 1, {swapping}"
   expect session.respond("s 5 1").last() == "Move 3: nudge 1, nudge 5, {swapping}"
 }
 
 test "peek lists each different move once, and costs nothing" {
-  var (session, _) = start(:numbered(:after_school))
-  before = session.game
+  var session = playing("ring 1")
+  before = copy session
   expect session.respond("peek") == [
     "  nudge 1   feeds Meera and Chintu: 3 of 5 mouths busy",
     "  swap 1 2  feeds Meera and Chintu: 3 of 5 mouths busy",
@@ -40,17 +66,11 @@ test "peek lists each different move once, and costs nothing" {
     "  swap 4 5  feeds Chintu and Meera: 3 of 5 mouths busy",
     "  swap 5 1  feeds Dadi and Meera: 3 of 5 mouths busy",
   ]
-  expect session.game == before
-}
-
-fn after_typing(level: Level, lines: [Str]) -> Session {
-  var (session, _) = start(:numbered(level))
-  for line in lines { _ = session.respond(line) }
-  session
+  expect is_untouched(session, before)
 }
 
 test "peek says which move wins, and that the others don't" {
-  var session = after_typing(:after_school, ["swap 5 1", "swap 1 2"])
+  var session = playing("ring 1", ["swap 5 1", "swap 1 2"])
   expect session.respond("peek") == [
     "  nudge 1   feeds UNCLE: you win!",
     "  swap 1 2  feeds Meera and Farhan: 4 of 5 mouths busy",
@@ -62,7 +82,7 @@ test "peek says which move wins, and that the others don't" {
 }
 
 test "peek says that a move loses, and leaves out a puri that wouldn't set off" {
-  var session = after_typing(:office_crowd, ["swap 1 2", "swap 1 2", "swap 1 2"])
+  var session = playing("ring 2", ["swap 1 2", "swap 1 2", "swap 1 2"])
   expect session.respond("peek") == [
     "  nudge 1   feeds Meera and Gita: everyone is full, and Uncle wins",
     "  swap 1 2  feeds Gita: everyone is full, and Uncle wins",
@@ -84,15 +104,16 @@ fn follow_hint(edit session: Session) -> Text {
 
 test "typing what the hints say wins, and Uncle holds out for the whole of par" {
   level = each(Level.all)
-  var (session, _) = start(:numbered(level))
+  var session = playing("ring {level.number()}")
   for _ in 1..level.par { _ = follow_hint(edit session) }
   expect follow_hint(edit session).contains("YOU WIN, in {level.par} moves")
 }
 
 test "a hint counts down the moves that the win still takes" {
   level = each(Level.all)
-  var (session, opening) = start(:numbered(level))
-  expect opening[1] == "It can be won in {level.par} moves, whatever Uncle does."
+  ring = "ring {level.number()}"
+  var session = playing(ring)
+  expect opening_of(ring)[1] == "It can be won in {level.par} moves, whatever Uncle does."
   for left in reverse 2..=Int(level.par) {
     expect say(edit session, "hint").ends_with(". You can win in {left} moves, counting that one.")
     _ = follow_hint(edit session)
@@ -103,8 +124,7 @@ test "a hint counts down the moves that the win still takes" {
 }
 
 test "a hint says when it's too late, and helps again after an undo" {
-  var (session, _) = start(:numbered(:office_crowd))
-  _ = session.respond("swap 1 2")
+  var session = playing("ring 2", ["swap 1 2"])
   expect say(edit session, "hint") == "Psst: he has you now, whatever you do. Try undo, or again."
   _ = session.respond("undo")
   expect say(edit session, "hint") == "Psst: nudge 4. You can win in 4 moves, counting that one."
@@ -121,14 +141,14 @@ test "a hint says so when it can't see who wins" {
 }
 
 test "he crows at the move that lets your win slip, and not before or after" {
-  var (session, opening) = start(:numbered(:office_crowd))
-  expect opening.any(line => line.contains("More tamarind for Meera"))
+  var session = playing("ring 2")
+  expect opening_of("ring 2").any(line => line.contains("More tamarind for Meera"))
   expect say(edit session, "swap 1 2").contains("Such a clever plan!")
   expect say(edit session, "swap 1 2").contains("Nearly done, beta.")
 }
 
 test "he doesn't crow over a win that's only too slow for him to see, but does once it's gone" {
-  var session = after_typing(:wedding_party, ["swap 2 3", "swap 1 2"])
+  var session = playing("ring 4", ["swap 2 3", "swap 1 2"])
   expect say(edit session, "nudge 1").contains("Extra spicy, Zoya.")
   expect say(edit session, "hint").contains("You can win in 8 moves")
   expect say(edit session, "swap 1 2").contains("Such a clever plan!")
@@ -146,7 +166,7 @@ test "he sits down only if you win, and next is offered only if there's another 
 }
 
 test "after the last ring, a move that comes too late isn't answered with an offer of next" {
-  var (session, _) = start(:numbered(:closing_time))
+  var session = playing("ring 5")
   while session.game.stage is :your_go(_) { _ = follow_hint(edit session) }
   expect not say(edit session, "nudge 1").contains("next")
 }
@@ -161,7 +181,7 @@ fn offered(line: Str, session: Session) -> List<Text> {
   })
 }
 
-const first_lines: List<Str> = [
+const sample_rings: List<Str> = [
   "ring 1",
   "ring 2",
   "ring 3",
@@ -172,7 +192,7 @@ const first_lines: List<Str> = [
 ]
 
 test "any command that the game suggests is taken, all through a game that's won or lost" {
-  var session = after_typing(:after_school, [each(first_lines)])
+  var session = playing(each(sample_rings))
   is_careful = each(true, false)
   var offers = 0
   loop {
@@ -196,7 +216,7 @@ test "any command that the game suggests is taken, all through a game that's won
 }
 
 test "undo takes back even the last move, and the same move then gets the same answer" {
-  var (session, _) = start(:numbered(:office_crowd))
+  var session = playing("ring 2")
   while session.game.stage is :your_go(_) {
     before = say(edit session, "board")
     answer = say(edit session, "swap 1 2")
@@ -208,20 +228,19 @@ test "undo takes back even the last move, and the same move then gets the same a
 test "a game of 30,000 moves fits in 100 MB, and can be undone to its start" {
   set_time_limit(120s)
   tasks.isolated(limits: tasks.Limits { memory: 100_000_000 }, () => {
-    var session = after_typing(:wedding_party, ["n 2", "s 2 3"])
+    var session = playing("ring 4", ["n 2", "s 2 3"])
     for _ in 2..30_000 { _ = session.respond("n 1") }
     expect say(edit session, "board").contains("60002 served = 60000 eaten by friends + 2 in bowls")
     for _ in 0..30_000 { _ = session.respond("undo") }
-    expect session.game == after_typing(:wedding_party, []).game
+    expect session.game == playing("ring 4").game
   })
 }
 
 test "again, next and ring each start afresh" {
-  var (session, opening) = start(:numbered(:after_school))
-  _ = session.respond("swap 1 2")
-  expect session.respond("again") == opening
+  var session = playing("ring 1", ["swap 1 2"])
+  expect session.respond("again") == opening_of("ring 1")
   expect say(edit session, "undo") == Mistake.nothing_to_undo.message
-  expect session.respond("next") == start(:numbered(:office_crowd)).1
+  expect session.respond("next") == opening_of("ring 2")
   expect say(edit session, "ring 5").contains("Ring 5 of 5: Closing Time")
   expect say(edit session, "next") == Mistake.no_such_ring.message
   expect session.respond("rings")[4] == "  ring 5  Closing Time       can be won in 7 moves"
@@ -229,14 +248,14 @@ test "again, next and ring each start afresh" {
 
 test "recipe gives the ring as it started, however far the game has gone, and costs nothing" {
   moves = each(0..=3)
-  var session = after_typing(:after_school, ["swap 5 1", "swap 1 2", "nudge 1"][..moves])
-  before = session.game
+  var session = playing("ring 1", ["swap 5 1", "swap 1 2", "nudge 1"][..moves])
+  before = copy session
   expect session.respond("Recipe") == ["make chintu:2:1 meera:4 farhan:1:3 raju:1 dadi:2"]
-  expect session.game == before and session.game.moves == moves
+  expect is_untouched(session, before) and session.game.moves == moves
 }
 
 test "a ring of your own is headed, announced and won with words of its own" {
-  var session = after_typing(:closing_time, ["swap 1 2"])
+  var session = playing("ring 5", ["swap 1 2"])
   opening = session.respond("make F:1 Gita:1:4 mee:1:0 z:2:1 DADI:1")
   expect opening[..2] == ["=== Your own ring ===", "It can be won in 3 moves, whatever Uncle does."]
   expect say(edit session, "undo") == Mistake.nothing_to_undo.message
@@ -262,7 +281,7 @@ fn random_make(edit rng: random.Rng) -> Text {
 
 test "a made ring is won in just the moves that it announces, and its recipe starts it again" {
   set_time_limit(120s)
-  var rng = random.new(1), session = after_typing(:after_school, []), started = 0
+  var rng = random.new(1), session = playing("ring 1"), started = 0
   for _ in 0..40 {
     opening = session.respond(random_make(edit rng))
     if opening.size == 1 { continue }
@@ -279,31 +298,31 @@ test "a made ring is won in just the moves that it announces, and its recipe sta
 
 test "an invite starts the ring over as your own, however far the game has gone" {
   moves = each(0..=3)
-  var session = after_typing(:after_school, ["swap 5 1", "swap 1 2", "nudge 1"][..moves])
+  var session = playing("ring 1", ["swap 5 1", "swap 1 2", "nudge 1"][..moves])
   opening = session.respond("invite gita for chintu")
   expect opening[0] == "=== Your own ring ==="
   expect say(edit session, "undo") == Mistake.nothing_to_undo.message
   _ = session.respond("swap 1 2")
   expect session.respond("again") == opening
   expect session.respond("make g:2:1 m:4 f:1:3 r:1 d:2") == opening
-  expect session.respond("ring 1") == start(:numbered(:after_school)).1
+  expect session.respond("ring 1") == opening_of("ring 1")
 }
 
 test "an invite that would leave no sure win is refused" {
-  var session = after_typing(:after_school, ["swap 5 1"])
+  var session = playing("ring 1", ["swap 5 1"])
   before = copy session
   expect say(edit session, "invite zoya for dadi") == Mistake.no_sure_win.message
-  expect (session.puzzle, session.game, session.past) == (before.puzzle, before.game, before.past)
+  expect is_untouched(session, before)
 }
 
 test "an invite with too much to chew says whose chewing that was, even once it has gone by" {
-  var session = after_typing(:after_school, ["swap 5 1", "swap 1 2", "nudge 1"][..each(0..=3)])
+  var session = playing("ring 1", ["swap 5 1", "swap 1 2", "nudge 1"][..each(0..=3)])
   expect say(edit session, each("invite zoya for farhan", "INVITE z FOR Far"))
     == "Farhan started chewing for 3, and Zoya only chews 1. Try another invite."
 }
 
 test "an invite that would let Uncle win suggests another invite, and not bigger appetites" {
-  var session = after_typing(:office_crowd, [])
+  var session = playing("ring 2")
   expect say(edit session, each("invite chintu for dadi", "Invite C for d"))
     == "With Chintu for Dadi, Uncle can fill them all up first. Try another invite."
 }
@@ -326,8 +345,7 @@ fn answer_to_invite(started: Ring, coming: Person, going: Person) -> List<Text> 
 
   // Otherwise it fares as the recipe would, with that one name changed. Each of make's refusals
   // needs words here that suit an invite.
-  var making = after_typing(:after_school, [])
-  made = making.respond(recipe.spell(started).replace(going.name, coming.name))
+  made = reply_to(recipe.spell(started).replace(going.name, coming.name))
   match made {
     ["=== Your own ring ===", ..] | ["There's no sure win in 7 moves. Try slower chewers."] => made
     ["Uncle can fill them all up first. Try bigger appetites."] => [
@@ -345,17 +363,14 @@ fn check_every_invite(session: Session) {
       answer = trying.respond("invite {coming.name} for {going.name}")
       expect answer == answer_to_invite(session.puzzle.origin.ring(), coming, going)
       expect answer.all(line => line.size < 80)
-      if answer.size == 1 {
-        expect (trying.puzzle, trying.game, trying.past)
-          == (session.puzzle, session.game, session.past)
-      }
+      if answer.size == 1 { expect is_untouched(trying, session) }
     }
   }
 }
 
 test "every invite starts its ring or gives the true reason, on each kind of ring" {
   set_time_limit(120s)
-  check_every_invite(after_typing(:after_school, [each(first_lines), "swap 1 2"]))
+  check_every_invite(playing(each(sample_rings), ["swap 1 2"]))
 }
 
 test "every invite starts its ring or gives the true reason, in any game" (
@@ -363,16 +378,16 @@ test "every invite starts its ring or gives the true reason, in any game" (
   moves: [Move?; 4],
 ) {
   set_time_limit(120s)
-  var (session, _) = start(:dealt(deal))
+  var session = playing("deal {deal.moves} {deal.number}")
   for move in moves.filter_map(drawn => drawn) {
-    if session.game.stage is :your_go(_) { _ = session.play(move) }
+    if session.game.stage is :your_go(serving) { _ = session.respond(command.spell(move, serving)) }
   }
 
   check_every_invite(session)
 }
 
 test "a dealt ring is headed, announced and won with words of its own" {
-  var session = after_typing(:closing_time, ["swap 1 2"])
+  var session = playing("ring 5", ["swap 1 2"])
   opening = session.respond("deal 4 12")
   expect opening[0] == "=== Dealt ring: deal 4 12 ==="
   expect opening[1] == "It can be won in 4 moves, whatever Uncle does."
@@ -388,42 +403,30 @@ test "a dealt ring is headed, announced and won with words of its own" {
 }
 
 test "next goes to the following deal, and from 100 to 1, which is the same however it's reached" {
-  var session = after_typing(:after_school, ["deal 3 99", "swap 1 2"])
+  var session = playing("deal 3 99", ["swap 1 2"])
   expect session.respond("next")[0] == "=== Dealt ring: deal 3 100 ==="
-  expect session.respond("next") == start(:dealt(Deal { moves: 3, number: 1 })).1
+  expect session.respond("next") == opening_of("deal 3 1")
   expect say(edit session, "undo") == Mistake.nothing_to_undo.message
 }
 
 test "nothing that was worked out for one ring is carried to the next" {
-  var session = after_typing(:first_rain, ["hint", "deal 4", "make m:2 d:1 f:1 g:1 r:1"])
+  var session = playing("ring 3", ["hint", "deal 4", "make m:2 d:1 f:1 g:1 r:1"])
   _ = session.respond("deal 3")
-  expect session.foresight == start(:dealt(Deal { moves: 3, number: 1 })).0.foresight
+  expect session.foresight == playing("deal 3 1").foresight
 }
 
 test "a hint on a very hungry ring may see no winner" {
   set_time_limit(120s)
-  var session = after_typing(:after_school, ["make c:9 r:9:2 z:9 g:9:3 m:9:2", "s 4 5", "s 1 2"])
+  var session = playing("make c:9 r:9:2 z:9 g:9:3 m:9:2", ["s 4 5", "s 1 2"])
   expect say(edit session, "hint") == "Psst: there's no sure win in the next 10 moves."
 }
 
 const slow_win_hint = "Psst: he can force a slow win, but he may miss it. Play on, or try undo."
 
 test "a hint warns that Uncle may miss a slow win, and he then does" {
-  var session = after_typing(:after_school, [
-    "make d:4:3 m:1:2 r:1:2 c:2 z:1",
-    "s 5 1",
-    "s 3 4",
-    "s 5 1",
-    "n 1",
-    "s 3 4",
-    "s 4 5",
-    "s 2 3",
-    "s 3 4",
-    "s 5 1",
-    "s 5 1",
-    "s 3 4",
-    "n 1",
-    "s 5 1",
+  var session = playing("make d:4:3 m:1:2 r:1:2 c:2 z:1", [
+    "s 5 1", "s 3 4", "s 5 1", "n 1", "s 3 4", "s 4 5", "s 2 3", "s 3 4", "s 5 1", "s 5 1", "s 3 4",
+    "n 1", "s 5 1",
   ])
   expect say(edit session, "hint") == slow_win_hint
   _ = session.respond("s 4 5")
@@ -431,8 +434,7 @@ test "a hint warns that Uncle may miss a slow win, and he then does" {
 }
 
 test "a hint doesn't give up on a game that you then win" {
-  var session =
-    after_typing(:after_school, ["deal 5 26", "invite farhan for gita", "swap 3 4", "nudge 5"])
+  var session = playing("deal 5 26", ["invite farhan for gita", "swap 3 4", "nudge 5"])
   hint = say(edit session, "hint")
   _ = session.respond("swap 3 4")
   for _ in 0..7 { _ = follow_hint(edit session) }
@@ -441,21 +443,21 @@ test "a hint doesn't give up on a game that you then win" {
 }
 
 test "rings mentions the other ways to get one, within 80 columns" {
-  var session = after_typing(:after_school, [])
-  lines = session.respond("rings")
+  lines = reply_to("rings")
   word = each("deal", "make", "recipe")
   expect lines.any(line => line.words().has(word))
   expect lines.all(line => line.size < 80)
 }
 
 test "one move is never called 1 moves" {
-  var session = after_typing(:after_school, [])
-  expect say(edit session, "make c:9:1 z:1:1 m:1:2 g:1:4 d:1:5").contains("won in 1 move, whatever")
+  ring = "make c:9:1 z:1:1 m:1:2 g:1:4 d:1:5"
+  var session = playing(ring)
+  expect opening_of(ring)[1].contains("won in 1 move, whatever")
   expect say(edit session, "nudge 1").contains("YOU WIN, in 1 move. Uncle")
 }
 
 test "a refused ring leaves the game, and what can be undone, as they were" {
-  var session = after_typing(:office_crowd, ["n 4", "s 4 5"])
+  var session = playing("ring 2", ["n 4", "s 4 5"])
   before = copy session
   (line, message) = each(
     ("make", Mistake.make_whom.message),
@@ -476,13 +478,13 @@ test "a refused ring leaves the game, and what can be undone, as they were" {
     ),
   )
   expect say(edit session, line) == message
-  expect (session.puzzle, session.game, session.past) == (before.puzzle, before.game, before.past)
+  expect is_untouched(session, before)
 }
 
 test "a numbered ring's recipe gives it back, with the same servings" {
   level = each(Level.all)
   is_careful = each(true, false)
-  var numbered = after_typing(level, [])
+  var numbered = playing("ring {level.number()}")
   var made = copy numbered
   _ = made.respond(say(edit numbered, "recipe"))
   expect made.game == numbered.game and made.puzzle.par == level.par
@@ -501,7 +503,7 @@ type Typed = nudge(Place) | swap(Place) | undo | hint | peek | again
 
 test "whatever is typed, it's answered within 80 columns" (level: Level, script: [Typed; 12]) {
   set_time_limit(120s)
-  var (session, _) = start(:numbered(level))
+  var session = playing("ring {level.number()}")
   for typed in script {
     lines = session.respond(match typed {
       :nudge(bowl) => "nudge {bowl + 1}"
@@ -572,7 +574,8 @@ fn Ledger.audit(edit self, level: Level, printed: [Text]) {
 
 // Follows some hints, and then makes the chosen moves. Returns the last lines that were printed.
 fn audit_game(level: Level, hints: Int, moves: [Move]) -> Text {
-  var (session, printed) = start(:numbered(level))
+  ring = "ring {level.number()}"
+  var session = playing(ring), printed = opening_of(ring)
   var ledger = Ledger {}
   ledger.audit(level, printed)
   for played in 0..hints + moves.size {
@@ -602,8 +605,7 @@ test "every board agrees with the story, in any game" (level: Level, moves: [Mov
 }
 
 test "help explains every command, within 80 columns" {
-  var (session, _) = start(:numbered(:after_school))
-  lines = session.respond("help")
+  lines = reply_to("help")
   word = each(
     "nudge",
     "swap",
@@ -625,12 +627,12 @@ test "help explains every command, within 80 columns" {
 }
 
 test "help warns of the two ways in which an invited ring is refused" {
-  var session = after_typing(:after_school, [])
-  expect say(edit session, "help").contains(each("too much to chew", "no sure win in seven moves"))
+  expect reply_to("help")
+    .join("\n")
+    .contains(each("too much to chew", "no sure win in seven moves"))
 }
 
 test "help lists the seven friends with their chews numbers" {
-  var session = after_typing(:after_school, [])
   person = each(Person.all)
-  expect say(edit session, "help").contains("{person.title} {person.chew_time}")
+  expect reply_to("help").join("\n").contains("{person.title} {person.chew_time}")
 }
