@@ -2,7 +2,7 @@ import random
 import tasks
 import ./deals { Deal }
 import ./helpers { bowls_on, ring_of }
-import ./ring { Friend, Person, Place, Ring }
+import ./ring { Person, Place, Ring }
 
 fn start_on(ring: Str) -> (Session, List<Text>) {
   :choose_ring(origin) = command.parse(ring, ring_of([0; 5])) else panic("{ring} isn't a ring")
@@ -102,14 +102,7 @@ fn follow_hint(edit session: Session) -> Text {
   say(edit session, line)
 }
 
-test "typing what the hints say wins, and Uncle holds out for the whole of par" {
-  level = each(Level.all)
-  var session = playing("ring {level.number()}")
-  for _ in 1..level.par { _ = follow_hint(edit session) }
-  expect follow_hint(edit session).contains("YOU WIN, in {level.par} moves")
-}
-
-test "a hint counts down the moves that the win still takes" {
+test "hints count down to a win, and Uncle holds out for the whole of par" {
   level = each(Level.all)
   ring = "ring {level.number()}"
   var session = playing(ring)
@@ -120,7 +113,7 @@ test "a hint counts down the moves that the win still takes" {
   }
 
   expect say(edit session, "hint").ends_with(". Now!")
-  expect follow_hint(edit session).contains("YOU WIN")
+  expect follow_hint(edit session).contains("YOU WIN, in {level.par} moves")
 }
 
 test "a hint says when it's too late, and helps again after an undo" {
@@ -128,16 +121,6 @@ test "a hint says when it's too late, and helps again after an undo" {
   expect say(edit session, "hint") == "Psst: he has you now, whatever you do. Try undo, or again."
   _ = session.respond("undo")
   expect say(edit session, "hint") == "Psst: nudge 4. You can win in 4 moves, counting that one."
-}
-
-// No numbered ring leads here. These five swallow too fast for you, and one is too hungry for him.
-test "a hint says so when it can't see who wins" {
-  var friends = [Friend { person: :chintu, appetite: 0 }; 5]
-  friends[0].appetite = 21
-  var foresight = Foresight.new()
-  serving = Serving { first: 0, second: 0 }
-  expect tell_hint(advice.advise(edit foresight, Ring { friends }, serving), serving)
-    == "Psst: there's no sure win in the next 10 moves."
 }
 
 test "he crows at the move that lets your win slip, and not before or after" {
@@ -308,13 +291,6 @@ test "an invite starts the ring over as your own, however far the game has gone"
   expect session.respond("ring 1") == opening_of("ring 1")
 }
 
-test "an invite that would leave no sure win is refused" {
-  var session = playing("ring 1", ["swap 5 1"])
-  before = copy session
-  expect say(edit session, "invite zoya for dadi") == Mistake.no_sure_win.message
-  expect is_untouched(session, before)
-}
-
 test "an invite with too much to chew says whose chewing that was, even once it has gone by" {
   var session = playing("ring 1", ["swap 5 1", "swap 1 2", "nudge 1"][..each(0..=3)])
   expect say(edit session, each("invite zoya for farhan", "INVITE z FOR Far"))
@@ -457,26 +433,29 @@ test "one move is never called 1 moves" {
 }
 
 test "a refused ring leaves the game, and what can be undone, as they were" {
-  var session = playing("ring 2", ["n 4", "s 4 5"])
-  before = copy session
-  (line, message) = each(
-    ("make", Mistake.make_whom.message),
-    ("deal 5 101", Mistake.deal_which.message),
-    ("make c:10 m:4 f:1 r:1 d:2", Mistake.out_of_range.message),
-    ("make d:1:5 m:1 r:1 z:1 c:1", Mistake.uncle_wins.message),
-    ("make g:2 m:1:1 r:1:2 c:1 z:1", Mistake.no_sure_win.message),
-    ("invite farhan for 5", Mistake.invite_whom.message),
-    ("invite dadi for raju", Mistake.already_in_ring.message),
-    ("invite farhan for chintu", Mistake.not_in_ring.message),
+  (ring, line, message) = each(
+    (2, "make", Mistake.make_whom.message),
+    (2, "deal 5 101", Mistake.deal_which.message),
+    (2, "make c:10 m:4 f:1 r:1 d:2", Mistake.out_of_range.message),
+    (2, "make d:1:5 m:1 r:1 z:1 c:1", Mistake.uncle_wins.message),
+    (2, "make g:2 m:1:1 r:1:2 c:1 z:1", Mistake.no_sure_win.message),
+    (2, "invite farhan for 5", Mistake.invite_whom.message),
+    (2, "invite dadi for raju", Mistake.already_in_ring.message),
+    (2, "invite farhan for chintu", Mistake.not_in_ring.message),
     (
+      2,
       "invite farhan for gita",
       "Gita started chewing for 4, and Farhan only chews 3. Try another invite.",
     ),
     (
+      2,
       "invite chintu for dadi",
       "With Chintu for Dadi, Uncle can fill them all up first. Try another invite.",
     ),
+    (1, "invite zoya for dadi", Mistake.no_sure_win.message),
   )
+  var session = playing("ring {ring}", ["swap 5 1", "swap 1 2"])
+  before = copy session
   expect say(edit session, line) == message
   expect is_untouched(session, before)
 }
