@@ -21,8 +21,8 @@ const rules: Str = embed "rules.txt"
 type History<Entry: Plain> = List<Entry>
 
 pub type Session {
-  puzzle: Puzzle,
-  game: Game,
+  pub readonly puzzle: Puzzle,
+  pub readonly game: Game,
   favorite: Side? = none,             // who Uncle thought would win, when he last served
   past: History<(Game, Side?)> = [],  // those two before each move, for undo
   foresight: Foresight,               // what has been worked out about this ring, and no other

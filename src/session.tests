@@ -1,6 +1,5 @@
 import random
 import tasks
-import ./deals { Deal }
 import ./helpers { bowls_on, ring_of }
 import ./ring { Person, Place, Ring }
 
@@ -10,27 +9,27 @@ fn start_on(ring: Str) -> (Session, List<Text>) {
 }
 
 // A session that starts on a ring, such as "ring 2" or "deal 5 12", and is then given these lines.
-fn playing(ring: Str, lines: [Str] = []) -> Session {
+pub fn playing(ring: Str, lines: [Str] = []) -> Session {
   var (session, _) = start_on(ring)
   for line in lines { _ = session.respond(line) }
   session
 }
 
 // What's printed when a session starts on that ring.
-fn opening_of(ring: Str) -> List<Text> { start_on(ring).1 }
+pub fn opening_of(ring: Str) -> List<Text> { start_on(ring).1 }
 
 // The reply to a line for which the game in progress doesn't matter.
-fn reply_to(line: Str) -> List<Text> {
+pub fn reply_to(line: Str) -> List<Text> {
   var session = playing("ring 1")
   session.respond(line)
 }
 
 // Whether the ring, the game and what can be undone are all as they were.
-fn is_untouched(session: Session, before: Session) -> Bool {
+pub fn is_untouched(session: Session, before: Session) -> Bool {
   (session.puzzle, session.game, session.past) == (before.puzzle, before.game, before.past)
 }
 
-fn say(edit session: Session, line: Str) -> Text { session.respond(line).join("\n") }
+pub fn say(edit session: Session, line: Str) -> Text { session.respond(line).join("\n") }
 
 test "a line that's refused doesn't use up the move" {
   var session = playing("ring 1")
@@ -55,72 +54,14 @@ test "the prompt counts the moves, and offers a nudge for each bowl that has a p
   expect session.respond("s 5 1").last() == "Move 3: nudge 1, nudge 5, {swapping}"
 }
 
-test "peek lists each different move once, and costs nothing" {
-  var session = playing("ring 1")
-  before = copy session
-  expect session.respond("peek") == [
-    "  nudge 1   feeds Meera and Chintu: 3 of 5 mouths busy",
-    "  swap 1 2  feeds Meera and Chintu: 3 of 5 mouths busy",
-    "  swap 2 3  feeds Chintu and Meera: 3 of 5 mouths busy",
-    "  swap 3 4  feeds Chintu and Meera: 3 of 5 mouths busy",
-    "  swap 4 5  feeds Chintu and Meera: 3 of 5 mouths busy",
-    "  swap 5 1  feeds Dadi and Meera: 3 of 5 mouths busy",
-  ]
-  expect is_untouched(session, before)
-}
-
-test "peek says which move wins, and that the others don't" {
-  var session = playing("ring 1", ["swap 5 1", "swap 1 2"])
-  expect session.respond("peek") == [
-    "  nudge 1   feeds UNCLE: you win!",
-    "  swap 1 2  feeds Meera and Farhan: 4 of 5 mouths busy",
-    "  swap 2 3  feeds Meera and Farhan: 4 of 5 mouths busy",
-    "  swap 3 4  feeds Meera and Farhan: 4 of 5 mouths busy",
-    "  swap 4 5  feeds Meera and Farhan: 4 of 5 mouths busy",
-    "  swap 5 1  feeds Chintu and Farhan: 4 of 5 mouths busy",
-  ]
-}
-
-test "peek says that a move loses, and leaves out a puri that wouldn't set off" {
-  var session = playing("ring 2", ["swap 1 2", "swap 1 2", "swap 1 2"])
-  expect session.respond("peek") == [
-    "  nudge 1   feeds Meera and Gita: everyone is full, and Uncle wins",
-    "  swap 1 2  feeds Gita: everyone is full, and Uncle wins",
-    "  swap 2 3  feeds Gita: everyone is full, and Uncle wins",
-    "  swap 3 4  feeds Gita: everyone is full, and Uncle wins",
-    "  swap 4 5  feeds Gita: everyone is full, and Uncle wins",
-    "  swap 5 1  feeds Zoya and Gita: everyone is full, and Uncle wins",
-  ]
-}
-
-fn hinted(edit session: Session) -> Text {
+// The move that a hint names.
+pub fn hinted(edit session: Session) -> Text {
   say(edit session, "hint").trim_prefix("Psst: ").cut('.').0
 }
 
-fn follow_hint(edit session: Session) -> Text {
+pub fn follow_hint(edit session: Session) -> Text {
   line = hinted(edit session)
   say(edit session, line)
-}
-
-test "hints count down to a win, and Uncle holds out for the whole of par" {
-  level = each(Level.all)
-  ring = "ring {level.number()}"
-  var session = playing(ring)
-  expect opening_of(ring)[1] == "It can be won in {level.par} moves, whatever Uncle does."
-  for left in reverse 2..=Int(level.par) {
-    expect say(edit session, "hint").ends_with(". You can win in {left} moves, counting that one.")
-    _ = follow_hint(edit session)
-  }
-
-  expect say(edit session, "hint").ends_with(". Now!")
-  expect follow_hint(edit session).contains("YOU WIN, in {level.par} moves")
-}
-
-test "a hint says when it's too late, and helps again after an undo" {
-  var session = playing("ring 2", ["swap 1 2"])
-  expect say(edit session, "hint") == "Psst: he has you now, whatever you do. Try undo, or again."
-  _ = session.respond("undo")
-  expect say(edit session, "hint") == "Psst: nudge 4. You can win in 4 moves, counting that one."
 }
 
 test "he crows at the move that lets your win slip, and not before or after" {
@@ -164,7 +105,8 @@ fn offered(line: Str, session: Session) -> List<Text> {
   })
 }
 
-const sample_rings: List<Str> = [
+// Every numbered ring, a dealt one and a made one.
+pub const sample_rings: List<Str> = [
   "ring 1",
   "ring 2",
   "ring 3",
@@ -279,89 +221,6 @@ test "a made ring is won in just the moves that it announces, and its recipe sta
   expect started >= 20
 }
 
-test "an invite starts the ring over as your own, however far the game has gone" {
-  moves = each(0..=3)
-  var session = playing("ring 1", ["swap 5 1", "swap 1 2", "nudge 1"][..moves])
-  opening = session.respond("invite gita for chintu")
-  expect opening[0] == "=== Your own ring ==="
-  expect say(edit session, "undo") == Mistake.nothing_to_undo.message
-  _ = session.respond("swap 1 2")
-  expect session.respond("again") == opening
-  expect session.respond("make g:2:1 m:4 f:1:3 r:1 d:2") == opening
-  expect session.respond("ring 1") == opening_of("ring 1")
-}
-
-test "an invite with too much to chew says whose chewing that was, even once it has gone by" {
-  var session = playing("ring 1", ["swap 5 1", "swap 1 2", "nudge 1"][..each(0..=3)])
-  expect say(edit session, each("invite zoya for farhan", "INVITE z FOR Far"))
-    == "Farhan started chewing for 3, and Zoya only chews 1. Try another invite."
-}
-
-test "an invite that would let Uncle win suggests another invite, and not bigger appetites" {
-  var session = playing("ring 2")
-  expect say(edit session, each("invite chintu for dadi", "Invite C for d"))
-    == "With Chintu for Dadi, Uncle can fill them all up first. Try another invite."
-}
-
-// What an invite should print, going by the ring as it started.
-fn answer_to_invite(started: Ring, coming: Person, going: Person) -> List<Text> {
-  if started.friends.any(friend => friend.person == coming) {
-    return ["Invite someone who isn't in the ring yet."]
-  }
-
-  was = started.friends.first_where(friend => friend.person == going)
-    else return ["Only someone in the ring can give up a place."]
-
-  if was.chewing > coming.chew_time {
-    return [
-      "{going.title} started chewing for {was.chewing}, and {coming.title} only chews "
-        + "{coming.chew_time}. Try another invite.",
-    ]
-  }
-
-  // Otherwise it fares as the recipe would, with that one name changed. Each of make's refusals
-  // needs words here that suit an invite.
-  made = reply_to(recipe.spell(started).replace(going.name, coming.name))
-  match made {
-    ["=== Your own ring ===", ..] | ["There's no sure win in 7 moves. Try slower chewers."] => made
-    ["Uncle can fill them all up first. Try bigger appetites."] => [
-      "With {coming.title} for {going.title}, Uncle can fill them all up first. "
-        + "Try another invite.",
-    ]
-    else => panic("an invite has no words for {made}")
-  }
-}
-
-fn check_every_invite(session: Session) {
-  for coming in Person.all {
-    for going in Person.all {
-      var trying = copy session
-      answer = trying.respond("invite {coming.name} for {going.name}")
-      expect answer == answer_to_invite(session.puzzle.origin.ring(), coming, going)
-      expect answer.all(line => line.size < 80)
-      if answer.size == 1 { expect is_untouched(trying, session) }
-    }
-  }
-}
-
-test "every invite starts its ring or gives the true reason, on each kind of ring" {
-  set_time_limit(120s)
-  check_every_invite(playing(each(sample_rings), ["swap 1 2"]))
-}
-
-test "every invite starts its ring or gives the true reason, in any game" (
-  deal: Deal,
-  moves: [Move?; 4],
-) {
-  set_time_limit(120s)
-  var session = playing("deal {deal.moves} {deal.number}")
-  for move in moves.filter_map(drawn => drawn) {
-    if session.game.stage is :your_go(serving) { _ = session.respond(command.spell(move, serving)) }
-  }
-
-  check_every_invite(session)
-}
-
 test "a dealt ring is headed, announced and won with words of its own" {
   var session = playing("ring 5", ["swap 1 2"])
   opening = session.respond("deal 4 12")
@@ -389,33 +248,6 @@ test "nothing that was worked out for one ring is carried to the next" {
   var session = playing("ring 3", ["hint", "deal 4", "make m:2 d:1 f:1 g:1 r:1"])
   _ = session.respond("deal 3")
   expect session.foresight == playing("deal 3 1").foresight
-}
-
-test "a hint on a very hungry ring may see no winner" {
-  set_time_limit(120s)
-  var session = playing("make c:9 r:9:2 z:9 g:9:3 m:9:2", ["s 4 5", "s 1 2"])
-  expect say(edit session, "hint") == "Psst: there's no sure win in the next 10 moves."
-}
-
-const slow_win_hint = "Psst: he can force a slow win, but he may miss it. Play on, or try undo."
-
-test "a hint warns that Uncle may miss a slow win, and he then does" {
-  var session = playing("make d:4:3 m:1:2 r:1:2 c:2 z:1", [
-    "s 5 1", "s 3 4", "s 5 1", "n 1", "s 3 4", "s 4 5", "s 2 3", "s 3 4", "s 5 1", "s 5 1", "s 3 4",
-    "n 1", "s 5 1",
-  ])
-  expect say(edit session, "hint") == slow_win_hint
-  _ = session.respond("s 4 5")
-  expect say(edit session, "hint") == "Psst: there's no sure win in the next 10 moves."
-}
-
-test "a hint doesn't give up on a game that you then win" {
-  var session = playing("deal 5 26", ["invite farhan for gita", "swap 3 4", "nudge 5"])
-  hint = say(edit session, "hint")
-  _ = session.respond("swap 3 4")
-  for _ in 0..7 { _ = follow_hint(edit session) }
-  expect follow_hint(edit session).contains("YOU WIN, in 11 moves")
-  expect hint == slow_win_hint
 }
 
 test "rings mentions the other ways to get one, within 80 columns" {
@@ -501,7 +333,7 @@ test "whatever is typed, it's answered within 80 columns" (level: Level, script:
 data Ledger {
   served: Int = 0,
   bowls: List<Int> = [0, 0, 0, 0, 0],
-  had: [Int; 7] = [0; 7],  // by Person
+  had: [Int; Person.all.size] = [0; Person.all.size],
   uncle_had: Int = 0,
 }
 
