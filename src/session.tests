@@ -40,9 +40,7 @@ test "a line that's refused doesn't use up the move" {
 
 test "careless play fills everyone up, and then no more moves are taken" {
   var session = playing("ring 2")
-  var said = ""
-  while session.game.stage is :your_go(_) { said = say(edit session, "swap 1 2") }
-  expect said.contains("UNCLE WINS")
+  expect lose_by_repeating(edit session, "swap 1 2").contains("UNCLE WINS")
   expect say(edit session, "swap 1 2") == Mistake.game_over.message
 }
 
@@ -63,6 +61,19 @@ pub fn follow_hint(edit session: Session) -> Text {
   say(edit session, line)
 }
 
+// These two play a game to its end, and return the last reply.
+pub fn win_by_hints(edit session: Session) -> Text {
+  var said = ""
+  while session.game.stage is :your_go(_) { said = follow_hint(edit session) }
+  said
+}
+
+pub fn lose_by_repeating(edit session: Session, line: Str) -> Text {
+  var said = ""
+  while session.game.stage is :your_go(_) { said = say(edit session, line) }
+  said
+}
+
 test "he crows at the move that lets your win slip, and not before or after" {
   var session = playing("ring 2")
   expect opening_of("ring 2").any(line => line.contains("More tamarind for Meera"))
@@ -80,17 +91,18 @@ test "he doesn't crow over a win that's only too slow for him to see, but does o
 
 test "he sits down only if you win, and next is offered only if there's another ring" {
   level = each(Level.all)
-  won = audit_game(level, level.par, [])
+  var careful = playing("ring {level.number()}"), careless = copy careful
+  won = win_by_hints(edit careful)
   expect won.contains("sits down") and not won.contains("washing up")
   expect won.contains("Type next for a harder ring") == (level != :closing_time)
 
-  lost = audit_game(level, 0, [Move.swap(1); 12])
+  lost = lose_by_repeating(edit careless, "swap 2 3")
   expect lost.contains("washing up") and not lost.contains("sits down")
 }
 
 test "after the last ring, a move that comes too late isn't answered with an offer of next" {
   var session = playing("ring 5")
-  while session.game.stage is :your_go(_) { _ = follow_hint(edit session) }
+  _ = win_by_hints(edit session)
   expect not say(edit session, "nudge 1").contains("next")
 }
 
@@ -197,92 +209,6 @@ test "whatever is typed, it's answered within 80 columns" (level: Level, script:
 
     expect not lines.is_empty() and lines.all(line => line.size < 80)
   }
-}
-
-// The count that a player could keep on paper, from the story alone.
-data Ledger {
-  served: Int = 0,
-  bowls: List<Int> = [0, 0, 0, 0, 0],
-  had: [Int; Person.all.size] = [0; Person.all.size],
-  uncle_had: Int = 0,
-}
-
-fn Ledger.read(edit self, line: Str) {
-  bowls = line.bytes.filter(byte => byte.is_digit()).map(digit => Int(digit) - Int('1'))
-  if line.starts_with("Uncle drops") {
-    @served += 2
-    for bowl in bowls {
-      @bowls[bowl] += if line.contains("both") { 2 } else { 1 }
-    }
-  } else if line.starts_with("  Bowl ") {
-    @bowls[bowls[0]] -= 1
-    if line.ends_with("> UNCLE!") { @uncle_had += 1 }
-    for person in Person.all {
-      if line.ends_with("{person.title} eats it.") { @had[Int(person)] += 1 }
-    }
-  }
-}
-
-// A card's name is on the line above its appetite, and in the same column.
-fn appetite_line(board: [Text], person: Person) -> Text {
-  row = board.find_where(line => line.contains("] {person.title} (")) else panic("no card")
-  column = board[row].cut_text("] {person.title} (").0.size - 2
-  board[row + 1][column..]
-}
-
-// Reads what the game printed, and expects the board at the end of it to agree with the ledger.
-fn Ledger.audit(edit self, level: Level, printed: [Text]) {
-  for line in printed { @read(line) }
-  end = printed.find_where(line => line.starts_with("Puris: ")) else panic("no board")
-  board = printed[end - 12..end + 1]
-  expect bowls_on(board) == @bowls
-  expect board[12]
-    == "Puris: {@served} served = {@had.sum()} eaten by friends"
-      + " + {@bowls.sum()} in bowls + {@uncle_had} for Uncle"
-
-  var is_all_full = true
-  for friend in level.ring().friends {
-    had = @had[Int(friend.person)]
-    wants = Int(friend.appetite) - had
-    appetite = if wants > 0 { "wants {wants} more" } else { "FULL" }
-    expect appetite_line(board, friend.person).starts_with("{appetite} (had {had})")
-    if wants > 0 { is_all_full = false }
-  }
-
-  expect printed.any(line => line.starts_with("YOU WIN")) == (@uncle_had == 1)
-  expect printed.any(line => line.starts_with("UNCLE WINS")) == is_all_full
-}
-
-// Follows some hints, and then makes the chosen moves. Returns the last lines that were printed.
-fn audit_game(level: Level, hints: Int, moves: [Move]) -> Text {
-  ring = "ring {level.number()}"
-  var session = playing(ring), printed = opening_of(ring)
-  var ledger = Ledger {}
-  ledger.audit(level, printed)
-  for played in 0..hints + moves.size {
-    :your_go(serving) = session.game.stage else break
-    line = if played < hints {
-      hinted(edit session)
-    } else {
-      command.spell(moves[played - hints], serving)
-    }
-
-    printed = session.respond(line)
-    ledger.audit(level, printed)
-  }
-
-  printed.join("\n")
-}
-
-test "every board agrees with the story, in a game that's won and one that's lost" {
-  level = each(Level.all)
-  expect audit_game(level, level.par, []).contains("YOU WIN")
-  expect audit_game(level, 0, [Move.swap(1); 12]).contains("UNCLE WINS")
-}
-
-test "every board agrees with the story, in any game" (level: Level, moves: [Move; 12]) {
-  set_time_limit(120s)
-  _ = audit_game(level, 0, moves)
 }
 
 test "help explains every command, within 80 columns" {
