@@ -1,5 +1,5 @@
 // A visit to the cart. It takes the player's lines and returns the lines to print.
-import ./advice { Advice }
+import ./advice
 import ./board
 import ./command { Command }
 import ./foresight { Foresight, is_forced }
@@ -13,8 +13,7 @@ import ./ring { Person }
 import ./story
 import ./turn { Move, Serving, Side, all_moves }
 import ./uncle
-
-const rules: Str = embed "rules.txt"
+import ./wording
 
 // An entry for each move. A plain value owns no memory, so a late entry is no bigger than an early
 // one.
@@ -159,19 +158,19 @@ fn Session.obey(edit self, line: Str) -> List<Text> {
     :nudge(bowl) => @play(command.nudge_from(bowl, @serving()))
     :swap(one, other) => @play(command.swap_between(one, other))
     :hint => [@hint()]
-    :peek => @peek()
+    :peek => wording.peek(@game.ring, @serving())
     :undo => @undo()
     :again => @begin(@puzzle)
     :next_ring => @change_ring(@puzzle.origin.next() else fail Mistake.no_such_ring)
     :choose_ring(origin) => @change_ring(origin)
     :invite(coming, going) => @invite(coming, going)
-    :list_rings => list_rings()
+    :list_rings => wording.list_rings()
     :recipe => [recipe.spell(@game.start)]
     :board => @show()
-    :help => rules.lines().map(rule => Text(rule))
+    :help => wording.help()
     :quit => {
       @has_left = true
-      ["Uncle waves his ladle. \"Come hungry tomorrow!\""]
+      [wording.farewell]
     }
   }
 }
@@ -220,24 +219,7 @@ fn Session.begin(edit self, puzzle: Puzzle) -> List<Text> {
   @game = Game.new(puzzle.origin.ring())
   @favorite = none
   @past.clear()
-  heading: List<Text> = [
-    "=== {title(puzzle.origin)} ===",
-    "It can be won in {count_moves(puzzle.par)}, whatever Uncle does.",
-  ]
-  heading + @serve() + @show()
-}
-
-fn title(origin: Origin) -> Text {
-  match origin {
-    :numbered(level) => "Ring {level.number()} of {Level.all.size}: {level.title}"
-    :dealt(deal) => "Dealt ring: deal {deal.moves} {deal.number}"
-    :own(_) => "Your own ring"
-  }
-}
-
-// Not `with_noun`, which would put a comma in the count of a very long game.
-fn count_moves(moves: Int) -> Text {
-  if moves == 1 { "1 move" } else { "{moves} moves" }
+  wording.heading(puzzle) + @serve() + @show()
 }
 
 fn Session.serve(edit self) -> List<Text> {
@@ -277,7 +259,7 @@ fn Session.undo(edit self) -> List<Text> {
   (game, favorite) = @past.pop() else fail Mistake.nothing_to_undo
   @game = game
   @favorite = favorite
-  ["Uncle kindly looks the other way while you take that back."] + @show()
+  [wording.undone] + @show()
 }
 
 fn Session.hint(edit self) -> Text {
@@ -285,72 +267,7 @@ fn Session.hint(edit self) -> Text {
 
   serving = @serving()
   @foresight.make_room()
-  tell_hint(advice.advise(edit @foresight, @game.ring, serving), serving)
+  wording.hint(advice.advise(edit @foresight, @game.ring, serving), serving)
 }
 
-fn tell_hint(found: Advice, serving: Serving) -> Text {
-  match found {
-    :winning(move, 1) => "Psst: {command.spell(move, serving)}. Now!"
-    :winning(move, moves) =>
-      "Psst: {command.spell(move, serving)}. You can win in {moves} moves, counting that one."
-    :too_late => "Psst: he has you now, whatever you do. Try undo, or again."
-    :slow_loss => "Psst: he can force a slow win, but he may miss it. Play on, or try undo."
-    :unclear => "Psst: there's no sure win in the next {advice.reach} moves."
-  }
-}
-
-// A line for each move, saying who would get the puris.
-fn Session.peek(self) -> List<Text> {
-  serving = @serving()
-  var lines = all_moves.map(move => {
-    outcome = story.summarize(turn.play(@game.ring, serving, move))
-    "  {command.spell(move, serving).pad_end(10)}{outcome}"
-  })
-
-  lines.dedup()  // Two puris in one bowl make the same nudge.
-  lines
-}
-
-fn Session.show(self) -> List<Text> {
-  blank: List<Text> = [""]
-  blank + board.draw(@game) + blank + @prompt()
-}
-
-fn Session.prompt(self) -> List<Text> {
-  match @game.stage {
-    :your_go(serving) => {
-      nudges = [serving.first, serving.second].map(bowl => "nudge {bowl + 1}")
-      choices = Set.of(nudges).keys().join(", ")
-      ["Move {@game.moves + 1}: {choices}, or swap two neighbors, as in swap 1 2."]
-    }
-    :over(:you, _) => [
-      "YOU WIN, in {count_moves(@game.moves)}. Uncle has eaten!",
-      offer_after_win(@puzzle.origin),
-    ]
-    :over(:uncle, _) => [
-      "UNCLE WINS. Everyone is full, and he still hasn't eaten.",
-      "Type undo to take a move back, or again, or quit.",
-    ]
-    :uncles_go => panic("Uncle serves before the board is shown")
-  }
-}
-
-fn offer_after_win(origin: Origin) -> Text {
-  match origin {
-    :numbered(_) if origin.next() is none =>
-      "That was the last ring. Type rings to pick another, or quit."
-    :numbered(_) => "Type next for a harder ring, or again, or quit."
-    :dealt(_) => "Type next for another like it, or again, or quit."
-    :own(_) => "Type recipe to share this ring, or again, or quit."
-  }
-}
-
-fn list_rings() -> List<Text> {
-  more: List<Text> = [
-    "For more, deal 5 12 starts the 12th of 100 rings that take 5 moves (3 to 7),",
-    "make seats friends of your choice, and recipe shares a ring. See help.",
-  ]
-  Level.all.map(
-    level => "  ring {level.number()}  {level.title.pad_end(19)}can be won in {level.par} moves"
-  ) + more
-}
+fn Session.show(self) -> List<Text> { wording.board_and_prompt(@puzzle.origin, @game) }
