@@ -1,4 +1,6 @@
 // A visit to the cart. It takes the player's lines and returns the lines to print.
+part session/promises
+
 import ./advice
 import ./board
 import ./command { Command }
@@ -31,87 +33,6 @@ pub type Session {
   // Undo can go back over every move since the start of the ring.
   claim @past.size == @game.moves
   claim every moves, earlier in @past { is_fair(@puzzle, earlier.0) and earlier.0.moves == moves }
-
-// Whether the game began with this puzzle's ring, and Uncle has served as well as he can.
-spec fn is_fair(puzzle: Puzzle, game: Game) -> Bool {
-  game.start == puzzle.origin.ring()
-    and if game.stage is :your_go(serving) { uncle.is_his_choice(game.ring, serving) }
-}
-
-// Whether `after` is one turn on from `before`, and is ready for your next move unless it's over.
-spec fn is_played(before: Session, move: Move, after: Session) -> Bool {
-  :your_go(serving) = before.game.stage else return false
-  outcome = turn.play(before.game.ring, serving, move)
-  after.puzzle == before.puzzle
-    and after.past == before.past + [(before.game, before.favorite)]
-    and after.game.ring == outcome.ring
-    and match after.game.stage {
-      :your_go(_) => outcome.winner is none
-      :over(winner, _) => outcome.winner == winner
-      :uncles_go => false
-    }
-}
-
-spec fn is_at_start(session: Session, origin: Origin) -> Bool {
-  session.puzzle.origin == origin
-    and session.game.ring == origin.ring()
-    and session.game.moves == 0
-    and session.game.stage is :your_go(_)
-}
-
-spec fn follows(before: Origin, after: Origin) -> Bool {
-  match before {
-    :numbered(level) => after is :numbered(next) and next.number() == level.number() + 1
-    :dealt(deal) => after is :dealt(next)
-      and next.moves == deal.moves
-      and next.number == if deal.number == 100 { 1 } else { deal.number + 1 }
-    :own(_) => false
-  }
-}
-
-spec fn is_allowed(session: Session, asked: Command) -> Bool {
-  stage = session.game.stage
-  match asked {
-    :nudge(bowl) => stage is :your_go(_) and stage.puris_in(bowl) > 0
-    :swap(one, other) => stage is :your_go(_) and (one - other).abs() is 1 | 4
-    :hint | :peek => stage is :your_go(_)
-    :undo => session.game.moves > 0
-    :next_ring => match session.puzzle.origin {
-      :numbered(level) => level.number() < Level.all.size
-      :dealt(_) => true
-      :own(_) => false
-    }
-    :choose_ring(origin) => is_playable(origin)
-    :invite(coming, going) => recipe.invite(session.game.start, coming, going) returns changed
-      and is_playable(:own(changed))
-    :again | :list_rings | :recipe | :board | :help | :quit => true
-  }
-}
-
-spec fn is_obeyed(before: Session, asked: Command, after: Session) -> Bool {
-  // You leave by quitting, and in no other way.
-  if after.has_left != (before.has_left or asked == :quit) { return false }
-
-  match asked {
-    :nudge(bowl) => {
-      is_first = before.game.stage is :your_go(serving) and serving.first == bowl
-      is_played(before, :nudge(if is_first { :first } else { :second }), after)
-    }
-    :swap(one, other) =>
-      is_played(before, :swap(if (one + 1) % 5 == other { one } else { other }), after)
-    :undo =>
-      before.past == after.past + [(after.game, after.favorite)] and after.puzzle == before.puzzle
-    :again => is_at_start(after, before.puzzle.origin)
-    :next_ring =>
-      is_at_start(after, after.puzzle.origin) and follows(before.puzzle.origin, after.puzzle.origin)
-    :choose_ring(origin) => is_at_start(after, origin)
-    :invite(coming, going) => after.puzzle.origin is :own(_)
-      and is_at_start(after, after.puzzle.origin)
-      and recipe.stands_in(before.game.start, coming, going, after.game.ring)
-    :hint | :peek | :list_rings | :recipe | :board | :help | :quit =>
-      after.puzzle == before.puzzle and after.game == before.game and after.past == before.past
-  }
-}
 
 // Returns the session and its opening lines.
 pub fn start(origin: Origin) -> (Session, List<Text>) uses nothing {
