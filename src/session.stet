@@ -17,6 +17,9 @@ import ./turn { Move, Serving, Side, all_moves }
 import ./uncle
 import ./wording
 
+// What undo puts back.
+data Snapshot { game: Game, favorite: Side? }
+
 // An entry for each move. A plain value owns no memory, so a late entry is no bigger than an early
 // one.
 type History<Entry: Plain> = List<Entry>
@@ -24,15 +27,17 @@ type History<Entry: Plain> = List<Entry>
 pub type Session {
   pub readonly puzzle: Puzzle,
   pub readonly game: Game,
-  favorite: Side? = none,             // who Uncle thought would win, when he last served
-  past: History<(Game, Side?)> = [],  // those two before each move, for undo
-  foresight: Foresight,               // what has been worked out about this ring, and no other
+  favorite: Side? = none,        // who Uncle thought would win, when he last served
+  past: History<Snapshot> = [],  // how things stood before each move
+  foresight: Foresight,          // what has been worked out about this ring, and no other
   pub readonly has_left: Bool = false,
 }
   claim is_fair(@puzzle, @game)
   // Undo can go back over every move since the start of the ring.
   claim @past.size == @game.moves
-  claim every moves, earlier in @past { is_fair(@puzzle, earlier.0) and earlier.0.moves == moves }
+  claim every moves, earlier in @past {
+    is_fair(@puzzle, earlier.game) and earlier.game.moves == moves
+  }
 
 // Returns the session and its opening lines.
 pub fn start(origin: Origin) -> (Session, List<Text>) uses nothing {
@@ -162,7 +167,7 @@ fn Session.play(edit self, move: Move) -> List<Text> {
 
   serving = @serving()
   before = @game.ring
-  @past.push((@game, @favorite))
+  @past.push(Snapshot { game: @game, favorite: @favorite })
   outcome = @game.make_move(move)
   told = story.tell_turn(before, serving, move, outcome)
   answer = if outcome.winner is some(winner) {
@@ -177,9 +182,9 @@ fn Session.play(edit self, move: Move) -> List<Text> {
 fn Session.undo(edit self) -> List<Text> {
   claim if fails { identical(self, old self) }
 
-  (game, favorite) = @past.pop() else fail Mistake.nothing_to_undo
-  @game = game
-  @favorite = favorite
+  earlier = @past.pop() else fail Mistake.nothing_to_undo
+  @game = earlier.game
+  @favorite = earlier.favorite
   [wording.undone] + @show()
 }
 

@@ -13,7 +13,7 @@ spec fn is_played(before: Session, move: Move, after: Session) -> Bool {
   :your_go(serving) = before.game.stage else return false
   outcome = turn.play(before.game.ring, serving, move)
   after.puzzle == before.puzzle
-    and after.past == before.past + [(before.game, before.favorite)]
+    and after.past == before.past + [Snapshot { game: before.game, favorite: before.favorite }]
     and after.game.ring == outcome.ring
     and match after.game.stage {
       :your_go(_) => outcome.winner is none
@@ -72,8 +72,8 @@ spec fn is_obeyed(before: Session, asked: Command, after: Session) -> Bool {
     }
     :swap(one, other) =>
       is_played(before, :swap(if (one + 1) % 5 == other { one } else { other }), after)
-    :undo =>
-      before.past == after.past + [(after.game, after.favorite)] and after.puzzle == before.puzzle
+    :undo => before.past == after.past + [Snapshot { game: after.game, favorite: after.favorite }]
+      and after.puzzle == before.puzzle
     :again => is_at_start(after, before.puzzle.origin)
     :next_ring =>
       is_at_start(after, after.puzzle.origin) and follows(before.puzzle.origin, after.puzzle.origin)
