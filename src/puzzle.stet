@@ -37,14 +37,18 @@ pub type Puzzle { pub readonly origin: Origin, pub readonly par: Int }
   claim 1 <= @par <= 7 and is_forced(:you, @origin.ring(), @par)
   claim every fewer in 0..@par { not is_forced(:you, @origin.ring(), fewer) }
 
+// A puzzle, with what was worked out in solving it. Each ring gets a new Foresight, so that memory
+// doesn't pile up, even from rings that are refused.
+pub data Solved { puzzle: Puzzle, foresight: Foresight }
+
 // The game's own rings are never refused.
 pub spec fn is_playable(origin: Origin) -> Bool {
   origin is not :own(_) or is_forced(:you, origin.ring(), 7)
 }
 
-pub fn solve(edit foresight: Foresight, origin: Origin) -> Puzzle {
+pub fn solve(origin: Origin) -> Solved {
   claim if is_playable(origin) {
-    succeeds and result.origin == origin
+    succeeds and result.puzzle.origin == origin
   } else if is_forced(:uncle, origin.ring(), 7) {
     fails :uncle_wins
   } else {
@@ -52,6 +56,7 @@ pub fn solve(edit foresight: Foresight, origin: Origin) -> Puzzle {
   }
 
   ring = origin.ring()
+  var foresight = Foresight.new()
 
   // These are the questions that Uncle asks for his first serving, so he'll find them answered.
   var safe = all_servings
@@ -62,7 +67,9 @@ pub fn solve(edit foresight: Foresight, origin: Origin) -> Puzzle {
     }
 
     safe = uncle.sift(edit foresight, ring, safe, u8(later), :you, is_win: false)
-    if safe.is_empty() { return Puzzle { origin, par: later + 1 } }
+    if safe.is_empty() {
+      return Solved { puzzle: Puzzle { origin, par: later + 1 }, foresight }
+    }
   }
 
   if origin is not :own(_) { panic("the game's own rings can all be won") }

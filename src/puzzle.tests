@@ -1,9 +1,6 @@
 import ./recipe
 
-fn par_of(line: Str) -> Int {
-  var foresight = Foresight.new()
-  solve(edit foresight, :own(recipe.read(line.words().list()))).par
-}
+fn par_of(line: Str) -> Int { solve(:own(recipe.read(line.words().list()))).puzzle.par }
 
 test "par is the fewest moves that are sure to win" {
   expect par_of("c:9:1 z:1:1 m:1:2 g:1:4 d:1:5") == 1
@@ -18,7 +15,6 @@ test "a ring that you can't be sure to win in seven moves is refused, with the r
 
 test "a numbered ring has the par that's listed for it, and so has its recipe" {
   level = each(Level.all)
-  var foresight = Foresight.new()
-  expect solve(edit foresight, :numbered(level)).par == level.par
+  expect solve(:numbered(level)).puzzle.par == level.par
   expect par_of(recipe.spell(level.ring()).trim_prefix("make ")) == level.par
 }

@@ -9,7 +9,7 @@ import ./fuss
 import ./game { Game }
 import ./levels { Level }
 import ./mistake { BadInvite, Mistake }
-import ./puzzle { Origin, Puzzle, is_playable, solve }
+import ./puzzle { Origin, Puzzle, Solved, is_playable, solve }
 import ./recipe
 import ./ring { Person }
 import ./story
@@ -44,10 +44,16 @@ pub fn start(origin: Origin) -> (Session, List<Text>) uses nothing {
   claim succeeds == is_playable(origin)
   claim if succeeds { is_at_start(result.0, origin) and not result.0.has_left }
 
-  var foresight = Foresight.new()
-  puzzle = solve(edit foresight, origin)
-  var session = Session { puzzle, game: Game.new(origin.ring()), foresight }
-  lines = session.begin(puzzle)
+  open(solve(origin))
+}
+
+// Every game begins here, with Uncle's first serving.
+fn open(take solved: Solved) -> (Session, List<Text>) {
+  claim is_at_start(result.0, (old solved).puzzle.origin) and not result.0.has_left
+
+  Solved { puzzle, foresight } = take solved
+  var session = Session { puzzle, game: Game.new(puzzle.origin.ring()), foresight }
+  lines = wording.heading(puzzle) + session.serve() + session.show()
   (session, lines)
 }
 
@@ -86,9 +92,9 @@ fn Session.obey(edit self, line: Str) -> List<Text> {
     :hint => [@hint()]
     :peek => wording.peek(@game.ring, @serving())
     :undo => @undo()
-    :again => @begin(@puzzle)
-    :next_ring => @change_ring(@puzzle.origin.next() else fail Mistake.no_such_ring)
-    :choose_ring(origin) => @change_ring(origin)
+    :again => @again()
+    :next_ring => @begin(solve(@puzzle.origin.next() else fail Mistake.no_such_ring))
+    :choose_ring(origin) => @begin(solve(origin))
     :invite(coming, going) => @invite(coming, going)
     :list_rings => wording.list_rings()
     :recipe => [recipe.spell(@game.start)]
@@ -106,16 +112,19 @@ fn Session.serving(self) -> Serving {
   serving
 }
 
-// Each ring gets a new Foresight, so that memory doesn't pile up, even from rings that are refused.
-fn Session.change_ring(edit self, origin: Origin) -> List<Text> {
-  claim if fails { identical(self, old self) }
-  claim succeeds == is_playable(origin)
-  claim if succeeds { is_at_start(self, origin) and @has_left == old @has_left }
+// Leaves the game in progress for a new one.
+fn Session.begin(edit self, take solved: Solved) -> List<Text> {
+  claim is_at_start(self, (old solved).puzzle.origin) and @has_left == old @has_left
 
-  var foresight = Foresight.new()
-  puzzle = solve(edit foresight, origin)
-  @foresight = foresight
-  @begin(puzzle)
+  (opened, lines) = open(solved)
+  self = Session { ..opened, has_left: @has_left }
+  lines
+}
+
+// What has been worked out about this ring still holds, so the new game takes it over.
+fn Session.again(edit self) -> List<Text> {
+  foresight = replace(edit @foresight, Foresight.new())
+  @begin(Solved { puzzle: @puzzle, foresight })
 }
 
 fn Session.invite(edit self, coming: Person, going: Person) -> List<Text> {
@@ -133,19 +142,9 @@ fn Session.invite(edit self, coming: Person, going: Person) -> List<Text> {
     }
   }
 
-  @change_ring(:own(recipe.invite(@game.start, coming, going))) catch Mistake.uncle_wins {
+  @begin(solve(:own(recipe.invite(@game.start, coming, going)))) catch Mistake.uncle_wins {
     fail BadInvite.lets_uncle_win(coming, going)
   }
-}
-
-fn Session.begin(edit self, puzzle: Puzzle) -> List<Text> {
-  claim is_at_start(self, puzzle.origin) and @has_left == old @has_left
-
-  @puzzle = puzzle
-  @game = Game.new(puzzle.origin.ring())
-  @favorite = none
-  @past.clear()
-  wording.heading(puzzle) + @serve() + @show()
 }
 
 fn Session.serve(edit self) -> List<Text> {
