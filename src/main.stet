@@ -47,7 +47,7 @@ fn main() -> u8 {
     match e {
       cli.Error(error) => return cli.report(error)
       Mistake(mistake) => {
-        io.print_error(mistake.message)
+        io.print_error(mistake.message())
         return 2
       }
     }

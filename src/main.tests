@@ -52,7 +52,7 @@ test "one that's refused prints only its message, on standard error" with scenar
   )
   with_game(() => {
     expect run_command(arguments, input: "board\n")
-      == CommandResult { exit_code: 2, stderr: "{mistake.message}\n" }
+      == CommandResult { exit_code: 2, stderr: "{mistake.message()}\n" }
   })
 }
 

@@ -1,6 +1,6 @@
 // A ring written as one line, so that players can share it.
 import ./game { has_five_people }
-import ./mistake { BadInvite, Mistake }
+import ./mistake { Mistake }
 import ./ring { Friend, Person, Ring, place_count }
 
 const max_appetite = 9
@@ -141,7 +141,7 @@ pub fn invite(ring: Ring, coming: Person, going: Person) -> Recipe {
   if ring.friends.any(friend => friend.person == coming) { fail Mistake.already_in_ring }
   leaving = ring.friends.first_where(friend => friend.person == going) else fail Mistake.not_in_ring
   if leaving.chewing > coming.chew_time {
-    fail BadInvite.too_much_to_chew(coming, going, leaving.chewing)
+    fail Mistake.too_much_to_chew(coming, going, leaving.chewing)
   }
 
   // They're seated by the rules of `make`, or else the ring's recipe might not give it back.

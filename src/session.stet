@@ -8,7 +8,7 @@ import ./foresight { Foresight, is_forced }
 import ./fuss
 import ./game { Game }
 import ./levels { Level }
-import ./mistake { BadInvite, Mistake }
+import ./mistake { Mistake }
 import ./puzzle { Origin, Puzzle, Solved, is_playable, solve }
 import ./recipe
 import ./ring { Person }
@@ -66,12 +66,7 @@ pub fn Session.respond(edit self, line: Str) -> List<Text> uses nothing {
     identical(self, old self)
   }
 
-  @obey(line) catch refusal {
-    match refusal {
-      Mistake(mistake) => [mistake.message]
-      BadInvite(invite) => [invite.message()]
-    }
-  }
+  @obey(line) catch mistake { [mistake.message()] }
 }
 
 fn Session.obey(edit self, line: Str) -> List<Text> {
@@ -143,7 +138,7 @@ fn Session.invite(edit self, coming: Person, going: Person) -> List<Text> {
   }
 
   @begin(solve(:own(recipe.invite(@game.start, coming, going)))) catch Mistake.uncle_wins {
-    fail BadInvite.lets_uncle_win(coming, going)
+    fail Mistake.lets_uncle_win(coming, going)
   }
 }
 

@@ -53,7 +53,7 @@ test "an invite starts the ring over as your own, however far the game has gone"
   var session = playing("ring 1", ["swap 5 1", "swap 1 2", "nudge 1"][..moves])
   opening = session.respond("invite gita for chintu")
   expect opening[0] == "=== Your own ring ==="
-  expect say(edit session, "undo") == Mistake.nothing_to_undo.message
+  expect say(edit session, "undo") == Mistake.nothing_to_undo.message()
   _ = session.respond("swap 1 2")
   expect session.respond("again") == opening
   expect session.respond("make g:2:1 m:4 f:1:3 r:1 d:2") == opening

@@ -13,7 +13,7 @@ test "a line that's refused doesn't use up the move" {
 test "careless play fills everyone up, and then no more moves are taken" {
   var session = playing("ring 2")
   expect lose_by_repeating(edit session, "swap 1 2").contains("UNCLE WINS")
-  expect say(edit session, "swap 1 2") == Mistake.game_over.message
+  expect say(edit session, "swap 1 2") == Mistake.game_over.message()
 }
 
 test "undo takes back even the last move, and the same move then gets the same answer" {

@@ -19,10 +19,10 @@ fn random_make(edit rng: random.Rng) -> Text {
 test "again, next and ring each start afresh" {
   var session = playing("ring 1", ["swap 1 2"])
   expect session.respond("again") == opening_of("ring 1")
-  expect say(edit session, "undo") == Mistake.nothing_to_undo.message
+  expect say(edit session, "undo") == Mistake.nothing_to_undo.message()
   expect session.respond("next") == opening_of("ring 2")
   expect say(edit session, "ring 5").contains("Ring 5 of 5: Closing Time")
-  expect say(edit session, "next") == Mistake.no_such_ring.message
+  expect say(edit session, "next") == Mistake.no_such_ring.message()
   expect session.respond("rings")[4] == "  ring 5  Closing Time       can be won in 7 moves"
 }
 
@@ -30,13 +30,13 @@ test "a ring of your own is headed, announced and won with words of its own" {
   var session = playing("ring 5", ["swap 1 2"])
   opening = session.respond("make F:1 Gita:1:4 mee:1:0 z:2:1 DADI:1")
   expect opening[..2] == ["=== Your own ring ===", "It can be won in 3 moves, whatever Uncle does."]
-  expect say(edit session, "undo") == Mistake.nothing_to_undo.message
+  expect say(edit session, "undo") == Mistake.nothing_to_undo.message()
   for _ in 0..2 { _ = follow_hint(edit session) }
   won = follow_hint(edit session)
   expect won.contains("\"You arranged all this just to feed me? ...Arrange it again tomorrow.\"")
   expect won.ends_with("Uncle has eaten!\nType recipe to share this ring, or again, or quit.")
   expect say(edit session, "recipe") == "make farhan:1 gita:1:4 meera:1 zoya:2:1 dadi:1"
-  expect say(edit session, "next") == Mistake.no_such_ring.message
+  expect say(edit session, "next") == Mistake.no_such_ring.message()
   expect session.respond("again") == opening
 }
 
@@ -77,19 +77,19 @@ test "next goes to the following deal, and from 100 to 1, which is the same howe
   var session = playing("deal 3 99", ["swap 1 2"])
   expect session.respond("next")[0] == "=== Dealt ring: deal 3 100 ==="
   expect session.respond("next") == opening_of("deal 3 1")
-  expect say(edit session, "undo") == Mistake.nothing_to_undo.message
+  expect say(edit session, "undo") == Mistake.nothing_to_undo.message()
 }
 
 test "a refused ring leaves the game, and what can be undone, as they were" {
   (ring, line, message) = each(
-    (2, "make", Mistake.make_whom.message),
-    (2, "deal 5 101", Mistake.deal_which.message),
-    (2, "make c:10 m:4 f:1 r:1 d:2", Mistake.out_of_range.message),
-    (2, "make d:1:5 m:1 r:1 z:1 c:1", Mistake.uncle_wins.message),
-    (2, "make g:2 m:1:1 r:1:2 c:1 z:1", Mistake.no_sure_win.message),
-    (2, "invite farhan for 5", Mistake.invite_whom.message),
-    (2, "invite dadi for raju", Mistake.already_in_ring.message),
-    (2, "invite farhan for chintu", Mistake.not_in_ring.message),
+    (2, "make", Mistake.make_whom.message()),
+    (2, "deal 5 101", Mistake.deal_which.message()),
+    (2, "make c:10 m:4 f:1 r:1 d:2", Mistake.out_of_range.message()),
+    (2, "make d:1:5 m:1 r:1 z:1 c:1", Mistake.uncle_wins.message()),
+    (2, "make g:2 m:1:1 r:1:2 c:1 z:1", Mistake.no_sure_win.message()),
+    (2, "invite farhan for 5", Mistake.invite_whom.message()),
+    (2, "invite dadi for raju", Mistake.already_in_ring.message()),
+    (2, "invite farhan for chintu", Mistake.not_in_ring.message()),
     (
       2,
       "invite farhan for gita",
@@ -100,7 +100,7 @@ test "a refused ring leaves the game, and what can be undone, as they were" {
       "invite chintu for dadi",
       "With Chintu for Dadi, Uncle can fill them all up first. Try another invite.",
     ),
-    (1, "invite zoya for dadi", Mistake.no_sure_win.message),
+    (1, "invite zoya for dadi", Mistake.no_sure_win.message()),
   )
   var session = playing("ring {ring}", ["swap 5 1", "swap 1 2"])
   before = copy session
