@@ -31,7 +31,7 @@ pub fn Origin.next(self) -> Origin? {
   }
 }
 
-// Only a Puzzle can be played, and only `solve` makes one.
+// Only a Puzzle can be played, and only `judge` makes one.
 pub type Puzzle { pub readonly origin: Origin, pub readonly par: Int }
   // It can be won in par, whatever Uncle does, and in no fewer moves.
   claim 1 <= @par <= 7 and is_forced(:you, @origin.ring(), @par)
@@ -46,13 +46,16 @@ pub spec fn is_playable(origin: Origin) -> Bool {
   origin is not :own(_) or is_forced(:you, origin.ring(), 7)
 }
 
-pub fn solve(origin: Origin) -> Solved {
+// Whether a ring can be played. It's for the command that asked to put a refusal in words.
+pub type Verdict = playable(Solved) | uncle_wins | no_sure_win
+
+pub fn judge(origin: Origin) -> Verdict {
   claim if is_playable(origin) {
-    succeeds and result.puzzle.origin == origin
+    result is :playable(solved) and solved.puzzle.origin == origin
   } else if is_forced(:uncle, origin.ring(), 7) {
-    fails :uncle_wins
+    result is :uncle_wins
   } else {
-    fails :no_sure_win
+    result is :no_sure_win
   }
 
   ring = origin.ring()
@@ -68,11 +71,27 @@ pub fn solve(origin: Origin) -> Solved {
 
     safe = uncle.sift(edit foresight, ring, safe, u8(later), :you, is_win: false)
     if safe.is_empty() {
-      return Solved { puzzle: Puzzle { origin, par: later + 1 }, foresight }
+      return :playable(Solved { puzzle: Puzzle { origin, par: later + 1 }, foresight })
     }
   }
 
   if origin is not :own(_) { panic("the game's own rings can all be won") }
-  if foresight.wins(:uncle, ring, max_par) { fail Mistake.uncle_wins }
-  fail Mistake.no_sure_win
+  if foresight.wins(:uncle, ring, max_par) { :uncle_wins } else { :no_sure_win }
+}
+
+// Solves a ring that was chosen whole, and refuses it in the words that suit `make`.
+pub fn solve(origin: Origin) -> Solved {
+  claim if is_playable(origin) {
+    succeeds and result.puzzle.origin == origin
+  } else if is_forced(:uncle, origin.ring(), 7) {
+    fails :uncle_wins
+  } else {
+    fails :no_sure_win
+  }
+
+  match judge(origin) {
+    :playable(solved) => solved
+    :uncle_wins => fail Mistake.uncle_wins
+    :no_sure_win => fail Mistake.no_sure_win
+  }
 }

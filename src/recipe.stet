@@ -15,6 +15,12 @@ pub spec fn is_well_seated(ring: Ring) -> Bool {
   }
 }
 
+pub fn Recipe.new(ring: Ring) -> Recipe {
+  proved require is_well_seated(ring)
+
+  Recipe { ring }
+}
+
 // One word of a recipe. A number is none if it's negative, or far too big for any friend.
 data Entry { person: Person, appetite: u8?, chewing: u8? }
 
@@ -98,59 +104,6 @@ fn seat(entries: [Entry]) -> Recipe {
 
 // Reads the words that follow `make`, which are in lower case.
 pub fn read(words: [Str]) -> Recipe { seat(words.map(word => read_entry(word))) }
-
-spec fn has_person(ring: Ring, person: Person) -> Bool {
-  any friend in ring.friends { friend.person == person }
-}
-
-// Whether `coming` has the place, appetite and chewing that `going` had, and nobody else has
-// changed.
-pub spec fn stands_in(before: Ring, coming: Person, going: Person, after: Ring) -> Bool {
-  every place in 0..5 {
-    was = before.friends[place]
-    after.friends[place] == if was.person == going { Friend { ..was, person: coming } } else { was }
-  }
-}
-
-// The same ring, with `coming` standing in for `going`.
-pub fn invite(ring: Ring, coming: Person, going: Person) -> Recipe {
-  claim if has_person(ring, coming) {
-    fails :already_in_ring
-  } else if not has_person(ring, going) {
-    fails :not_in_ring
-  } else if is_well_seated(ring) {
-    every was in ring.friends {
-      if was.person == going {
-        if was.chewing > coming.chew_time {
-          fails :too_much_to_chew(newcomer, leaver, chewing)
-            and (newcomer, leaver, chewing) == (coming, going, was.chewing)
-        } else {
-          succeeds
-        }
-      }
-    }
-  }
-
-  claim if succeeds { stands_in(ring, coming, going, result.ring) }
-
-  // Whoever is named, four friends start as they did before.
-  claim if succeeds {
-    [0, 1, 2, 3, 4].count(place => result.ring.friends[place] == ring.friends[place]) == 4
-  }
-
-  if ring.friends.any(friend => friend.person == coming) { fail Mistake.already_in_ring }
-  leaving = ring.friends.first_where(friend => friend.person == going) else fail Mistake.not_in_ring
-  if leaving.chewing > coming.chew_time {
-    fail Mistake.too_much_to_chew(coming, going, leaving.chewing)
-  }
-
-  // They're seated by the rules of `make`, or else the ring's recipe might not give it back.
-  seat(ring.friends.map(friend => Entry {
-    person: if friend.person == going { coming } else { friend.person },
-    appetite: friend.appetite,
-    chewing: friend.chewing,
-  }))
-}
 
 fn spell_friend(friend: Friend) -> Text {
   word = "{friend.person.name}:{friend.appetite}"

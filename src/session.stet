@@ -7,11 +7,11 @@ import ./command { Command }
 import ./foresight { Foresight, is_forced }
 import ./fuss
 import ./game { Game }
+import ./invite { invite, reason_to_refuse, with_stand_in }
 import ./levels { Level }
 import ./mistake { Mistake }
 import ./puzzle { Origin, Puzzle, Solved, is_playable, solve }
 import ./recipe
-import ./ring { Person }
 import ./story
 import ./turn { Move, Serving, Side, all_moves }
 import ./uncle
@@ -81,6 +81,12 @@ fn Session.obey(edit self, line: Str) -> List<Text> {
     fails
   }
 
+  // A refused invite gives the reason that's true of the ring as it started.
+  claim if command.parse(line, old @game.ring) returns :invite(coming, going)
+      and reason_to_refuse(old @game.start, coming, going) is some(reason) {
+    fails Mistake(given) and given == reason
+  }
+
   match command.parse(line, @game.ring) {
     :nudge(bowl) => @play(command.nudge_from(bowl, @serving()))
     :swap(one, other) => @play(command.swap_between(one, other))
@@ -90,7 +96,7 @@ fn Session.obey(edit self, line: Str) -> List<Text> {
     :again => @again()
     :next_ring => @begin(solve(@puzzle.origin.next() else fail Mistake.no_such_ring))
     :choose_ring(origin) => @begin(solve(origin))
-    :invite(coming, going) => @invite(coming, going)
+    :invite(coming, going) => @begin(invite(@game.start, coming, going))
     :list_rings => wording.list_rings()
     :recipe => [recipe.spell(@game.start)]
     :board => @show()
@@ -120,26 +126,6 @@ fn Session.begin(edit self, take solved: Solved) -> List<Text> {
 fn Session.again(edit self) -> List<Text> {
   foresight = replace(edit @foresight, Foresight.new())
   @begin(Solved { puzzle: @puzzle, foresight })
-}
-
-fn Session.invite(edit self, coming: Person, going: Person) -> List<Text> {
-  claim if fails { identical(self, old self) }
-  claim if succeeds { is_obeyed(old self, :invite(coming, going), self) }
-
-  // A ring that can be seated is refused only for a reason that's true of it.
-  claim if recipe.invite(old @game.start, coming, going) returns changed {
-    if is_forced(:you, changed.ring, 7) {
-      succeeds
-    } else if is_forced(:uncle, changed.ring, 7) {
-      fails :lets_uncle_win(newcomer, leaver) and (newcomer, leaver) == (coming, going)
-    } else {
-      fails :no_sure_win
-    }
-  }
-
-  @begin(solve(:own(recipe.invite(@game.start, coming, going)))) catch Mistake.uncle_wins {
-    fail Mistake.lets_uncle_win(coming, going)
-  }
 }
 
 fn Session.serve(edit self) -> List<Text> {

@@ -5,6 +5,7 @@ part of session
 // Whether the game began with this puzzle's ring, and Uncle has served as well as he can.
 spec fn is_fair(puzzle: Puzzle, game: Game) -> Bool {
   game.start == puzzle.origin.ring()
+    and recipe.is_well_seated(game.start)
     and if game.stage is :your_go(serving) { uncle.is_his_choice(game.ring, serving) }
 }
 
@@ -54,8 +55,7 @@ spec fn is_allowed(session: Session, asked: Command) -> Bool {
       :own(_) => false
     }
     :choose_ring(origin) => is_playable(origin)
-    :invite(coming, going) => recipe.invite(session.game.start, coming, going) returns changed
-      and is_playable(:own(changed))
+    :invite(coming, going) => reason_to_refuse(session.game.start, coming, going) is none
     :again | :list_rings | :recipe | :board | :help | :quit => true
   }
 }
@@ -80,7 +80,7 @@ spec fn is_obeyed(before: Session, asked: Command, after: Session) -> Bool {
     :choose_ring(origin) => is_at_start(after, origin)
     :invite(coming, going) => after.puzzle.origin is :own(_)
       and is_at_start(after, after.puzzle.origin)
-      and recipe.stands_in(before.game.start, coming, going, after.game.ring)
+      and after.game.ring == with_stand_in(before.game.start, coming, going)
     :hint | :peek | :list_rings | :recipe | :board | :help | :quit =>
       after.puzzle == before.puzzle and after.game == before.game and after.past == before.past
   }
