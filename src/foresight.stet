@@ -119,6 +119,46 @@ pub fn Foresight.wins_after_move(
   if turn.winner is some(winner) { winner == side } else { @wins(side, turn.ring, later) }
 }
 
+// Those of the servings after which Uncle is sure to win, this turn or within `later` more.
+pub fn Foresight.servings_that_win(
+  edit self,
+  ring: Ring,
+  servings: [Serving],
+  later: u8,
+) -> List<Serving> {
+  claim every serving: Serving {
+    result.has(serving)
+      == (servings.has(serving) and is_forced_after_serving(:uncle, ring, serving, later))
+  }
+
+  var kept = List<Serving>()
+  for serving in servings {
+    if @wins_after_serving(:uncle, ring, serving, later) { kept.push(serving) }
+  }
+
+  kept
+}
+
+// Those of the servings after which you can't be sure to win, this turn or within `later` more.
+pub fn Foresight.servings_that_hold_you_off(
+  edit self,
+  ring: Ring,
+  servings: [Serving],
+  later: u8,
+) -> List<Serving> {
+  claim every serving: Serving {
+    result.has(serving)
+      == (servings.has(serving) and not is_forced_after_serving(:you, ring, serving, later))
+  }
+
+  var kept = List<Serving>()
+  for serving in servings {
+    if not @wins_after_serving(:you, ring, serving, later) { kept.push(serving) }
+  }
+
+  kept
+}
+
 // This lemma and the next let a search stop at the first turn by which the game is decided.
 pub proof fn more_turns_never_hurt(
   side: Side,

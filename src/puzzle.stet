@@ -6,7 +6,6 @@ import ./mistake { Mistake }
 import ./recipe { Recipe, is_well_seated }
 import ./ring { Ring }
 import ./turn { Serving, all_servings }
-import ./uncle
 
 const max_par = 7
 
@@ -69,7 +68,7 @@ pub fn judge(origin: Origin) -> Verdict {
       safe.has(serving) != (later > 0 and is_forced_after_serving(:you, ring, serving, later - 1))
     }
 
-    safe = uncle.sift(edit foresight, ring, safe, u8(later), :you, is_win: false)
+    safe = foresight.servings_that_hold_you_off(ring, safe, u8(later))
     if safe.is_empty() {
       return :playable(Solved { puzzle: Puzzle { origin, par: later + 1 }, foresight })
     }

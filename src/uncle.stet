@@ -115,13 +115,13 @@ pub fn plan(edit foresight: Foresight, ring: Ring) -> Plan {
   for later in 0..sight {
     invariant not safe.is_empty() and are_the_safe_ones(ring, safe, later)
 
-    winning = sift(edit foresight, ring, safe, u8(later), :uncle, is_win: true)
+    winning = foresight.servings_that_win(ring, safe, u8(later))
     if not winning.is_empty() {
       serving = trickiest(edit foresight, ring, winning, u8(later))
       return Plan { serving, favorite: :uncle }
     }
 
-    still_safe = sift(edit foresight, ring, safe, u8(later), :you, is_win: false)
+    still_safe = foresight.servings_that_hold_you_off(ring, safe, u8(later))
     if still_safe.is_empty() {
       serving = trickiest(edit foresight, ring, safe, u8(later))
       return Plan { serving, favorite: :you }
@@ -132,28 +132,6 @@ pub fn plan(edit foresight: Foresight, ring: Ring) -> Plan {
 
   serving = trickiest(edit foresight, ring, safe, sight - 1)
   Plan { serving, favorite: none }
-}
-
-// Keeps the servings after which `side` is sure to win, or else those after which it isn't.
-pub fn sift(
-  edit foresight: Foresight,
-  ring: Ring,
-  servings: [Serving],
-  later: u8,
-  side: Side,
-  is_win: Bool,
-) -> List<Serving> {
-  claim every serving: Serving {
-    result.has(serving)
-      == (servings.has(serving) and is_forced_after_serving(side, ring, serving, later) == is_win)
-  }
-
-  var kept = List<Serving>()
-  for serving in servings {
-    if foresight.wins_after_serving(side, ring, serving, later) == is_win { kept.push(serving) }
-  }
-
-  kept
 }
 
 // Of servings that are equally good, picks the one that leaves you the fewest winning replies, then
