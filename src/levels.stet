@@ -1,9 +1,12 @@
 // The numbered rings, from the easiest to the hardest.
 import ./foresight { Foresight, is_forced }
 import ./game { has_five_people }
+import ./par { find_par, is_par }
 import ./ring { Friend, Person, Ring }
 
-// `par` is the fewest turns in which you can be sure to win.
+// `par` is a copy of what `find_par` gives, so that `rings` can list all five without a search. The
+// end of this file checks it. Starting a ring still searches, as on any other, since the prover
+// needs that for the claim on a Puzzle.
 pub table Level | title: Str          | par: u8 {
   after_school  | "After School"      | 3
   office_crowd  | "The Office Crowd"  | 4
@@ -67,13 +70,10 @@ pub fn Level.ring(self) -> Ring {
 }
 
 fn is_won_in_par(level: Level) -> Bool {
-  claim result
-    == (is_forced(:you, level.ring(), level.par)
-      and not is_forced(:you, level.ring(), level.par - 1))
+  claim result == is_par(level.ring(), level.par)
 
   var foresight = Foresight.new()
-  foresight.wins(:you, level.ring(), level.par)
-    and not foresight.wins(:you, level.ring(), level.par - 1)
+  find_par(edit foresight, level.ring()) == Int(level.par)
 }
 
 // The prover can't play out a search this large, so the build runs it. The prover sees only the

@@ -3,11 +3,10 @@ import ./deals { Deal }
 import ./foresight { Foresight, is_forced, is_forced_after_serving }
 import ./levels { Level }
 import ./mistake { Mistake }
+import ./par { find_par, is_par, max_par }
 import ./recipe { Recipe, is_well_seated }
 import ./ring { Ring }
 import ./turn { Serving, all_servings }
-
-const max_par = 7
 
 pub type Origin = numbered(Level) | dealt(Deal) | own(Recipe)
 
@@ -32,9 +31,7 @@ pub fn Origin.next(self) -> Origin? {
 
 // Only a Puzzle can be played, and only `judge` makes one.
 pub type Puzzle { pub readonly origin: Origin, pub readonly par: Int }
-  // It can be won in par, whatever Uncle does, and in no fewer moves.
-  claim 1 <= @par <= 7 and is_forced(:you, @origin.ring(), @par)
-  claim every fewer in 0..@par { not is_forced(:you, @origin.ring(), fewer) }
+  claim 1 <= @par <= 7 and is_par(@origin.ring(), @par)
 
 // A puzzle, with what was worked out in solving it. Each ring gets a new Foresight, so that memory
 // doesn't pile up, even from rings that are refused.
@@ -59,19 +56,8 @@ pub fn judge(origin: Origin) -> Verdict {
 
   ring = origin.ring()
   var foresight = Foresight.new()
-
-  // These are the questions that Uncle asks for his first serving, so he'll find them answered.
-  var safe = all_servings
-  for later in 0..max_par {
-    // `safe` has just the servings that hold you off for `later` moves.
-    invariant every serving: Serving {
-      safe.has(serving) != (later > 0 and is_forced_after_serving(:you, ring, serving, later - 1))
-    }
-
-    safe = foresight.servings_that_hold_you_off(ring, safe, u8(later))
-    if safe.is_empty() {
-      return :playable(Solved { puzzle: Puzzle { origin, par: later + 1 }, foresight })
-    }
+  if find_par(edit foresight, ring) is some(par) {
+    return :playable(Solved { puzzle: Puzzle { origin, par }, foresight })
   }
 
   if origin is not :own(_) { panic("the game's own rings can all be won") }
