@@ -1,5 +1,5 @@
 // A game in progress: whose go it is, and where every puri has got to.
-import ./ring { Person, Place, Ring, Trip }
+import ./ring { Person, Place, Ring, Trip, has_five_people }
 import ./turn { Move, Serving, Side, Turn, first_ring, play, second_ring }
 
 spec fn one_if(condition: Bool) -> Int {
@@ -52,14 +52,6 @@ pub type Game {
   claim if has_five_people(@start) {
     has_five_people(@ring) and appetites_agree(@start, @ring, @eaten)
   }
-
-pub spec fn has_five_people(ring: Ring) -> Bool {
-  every one in 0..5 {
-    every other in 0..5 {
-      one == other or ring.friends[one].person != ring.friends[other].person
-    }
-  }
-}
 
 spec fn appetites_agree(start: Ring, now: Ring, eaten: Eaten) -> Bool {
   every friend in now.friends {

@@ -1,7 +1,7 @@
 // The numbered rings, from the easiest to the hardest.
-import ./foresight { Foresight, is_forced }
-import ./game { has_five_people }
+import ./foresight { Foresight }
 import ./par { find_par, is_par }
+import ./recipe { is_well_seated }
 import ./ring { Friend, Person, Ring }
 
 // `par` is a copy of what `find_par` gives, so that `rings` can list all five without a search. The
@@ -24,9 +24,7 @@ fn friend(person: Person, wants: u8, chewing: u8 = 0) -> Friend {
 
 // Small changes matter here: most rings are won by any moves at all, or by none.
 pub fn Level.ring(self) -> Ring {
-  // The claims about who wins, and who has eaten what, only cover rings that start like this.
-  claim has_five_people(result)
-  claim every one in result.friends { one.appetite > 0 }
+  claim is_well_seated(result)
 
   friends = match self {
     :after_school => [

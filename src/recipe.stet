@@ -1,7 +1,6 @@
 // A ring written as one line, so that players can share it.
-import ./game { has_five_people }
 import ./mistake { Mistake }
-import ./ring { Friend, Person, Ring, place_count }
+import ./ring { Friend, Person, Ring, has_five_people, place_count }
 
 const max_appetite = 9
 
@@ -9,6 +8,7 @@ const max_appetite = 9
 pub type Recipe { pub readonly ring: Ring }
   claim is_well_seated(@ring)
 
+// Every ring starts like this, which the claims about who wins, and who has eaten what, rely on.
 pub spec fn is_well_seated(ring: Ring) -> Bool {
   has_five_people(ring) and every friend in ring.friends {
     1 <= friend.appetite <= 9 and friend.chewing <= friend.person.chew_time

@@ -24,6 +24,14 @@ pub data Friend {
 
 pub data Ring { friends: [Friend; place_count] }
 
+pub spec fn has_five_people(ring: Ring) -> Bool {
+  every one in 0..5 {
+    every other in 0..5 {
+      one == other or ring.friends[one].person != ring.friends[other].person
+    }
+  }
+}
+
 // One puri's journey. It left `bowl`, and `waves` friends in a row waved it onward.
 pub data Trip { bowl: Place, waves: Waves }
 
