@@ -13,7 +13,14 @@ pub type Advice =
   | slow_loss                        // he can force one, but it's so far off that he may miss it
   | unclear
 
+// Whether Uncle can force a win within `turns`, counting the one that he has just served for.
+spec fn uncle_can_win_within(ring: Ring, serving: Serving, turns: Int) -> Bool {
+  is_forced_after_serving(:uncle, ring, serving, turns - 1)
+}
+
 pub fn advise(edit foresight: Foresight, ring: Ring, serving: Serving) -> Advice {
+  // These claims spell out two limits on purpose, so that changing a constant breaks them. 10 is
+  // `reach`, and 8 is this turn plus Uncle's `sight`.
   claim match result {
     // The move wins whatever Uncle does, and no move is sure to win sooner.
     :winning(move, moves) => 1 <= moves <= 10
@@ -28,8 +35,8 @@ pub fn advise(edit foresight: Foresight, ring: Ring, serving: Serving) -> Advice
 
   // It says that Uncle has you exactly when he can force a win within eight turns, counting this
   // one, and warns of a slow win exactly when his quickest takes nine or ten.
-  claim (result == :too_late) == is_forced_after_serving(:uncle, ring, serving, 7)
-  claim (result is :too_late | :slow_loss) == is_forced_after_serving(:uncle, ring, serving, 9)
+  claim (result == :too_late) == uncle_can_win_within(ring, serving, 8)
+  claim (result is :too_late | :slow_loss) == uncle_can_win_within(ring, serving, 10)
 
   // Once it says that he has you, he really does, however you play on.
   claim if result == :too_late {

@@ -1,8 +1,12 @@
 import ./helpers { ring_of }
 import ./levels { Level }
+import ./par { max_par }
 import ./turn { play }
 
-test "following the hints wins in par, wherever he serves" (level: Level, servings: [Serving; 7]) {
+test "following the hints wins in par, wherever he serves" (
+  level: Level,
+  servings: [Serving; max_par],
+) {
   set_time_limit(120s)
   var foresight = Foresight.new(), ring = level.ring()
   for serving in servings[..level.par] {

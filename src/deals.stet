@@ -3,6 +3,7 @@ import ./recipe { Recipe }
 
 pub const deals_per_length = 100
 
+// The lengths that deals.txt has.
 pub type Length = Int where 3 <= it <= 7
 pub type DealNumber = Int where 1 <= it <= deals_per_length
 

@@ -13,7 +13,8 @@ pub spec fn is_forced(side: Side, ring: Ring, turns: Int) -> Bool {
   }
 }
 
-// The same once he has served, counting the turns that come after this one.
+// The same once he has served. `turns` counts the present turn, and `later` never does, so a win
+// within `later` is a win within `later + 1` turns.
 pub spec fn is_forced_after_serving(side: Side, ring: Ring, serving: Serving, later: Int) -> Bool {
   decreases (max(later, 0), 2)
 

@@ -5,7 +5,7 @@ import ./game { Game }
 import ./puzzle { Origin }
 import ./ring { Person }
 import ./turn { Side }
-import ./uncle { Plan }
+import ./uncle { Plan, sight }
 
 type Mood =
   | busy      // he has nothing to crow about
@@ -14,7 +14,7 @@ type Mood =
   | cornered  // every mouth is busy
 
 fn mood(game: Game, favorite: Side?, last_favorite: Side?) -> Mood {
-  proved require if favorite == :uncle { is_forced(:uncle, game.ring, 7) }
+  proved require if favorite == :uncle { is_forced(:uncle, game.ring, sight) }
 
   // He never crows while you could still be sure to win, however slowly.
   claim if result is :foiling | :content {
@@ -107,7 +107,7 @@ fn spoken(words: Str) -> List<Text> { paragraph("\"{words}\"").map(line => "  {l
 
 // `last_favorite` is the side that he favored a turn ago.
 pub fn while_serving(origin: Origin, game: Game, plan: Plan, last_favorite: Side?) -> List<Text> {
-  proved require if plan.favorite == :uncle { is_forced(:uncle, game.ring, 7) }
+  proved require if plan.favorite == :uncle { is_forced(:uncle, game.ring, sight) }
 
   first_cue = if origin is :numbered(level) { Int(level) } else { 0 }
   cue = first_cue + game.moves

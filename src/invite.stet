@@ -34,6 +34,8 @@ pub spec fn reason_to_refuse(ring: Ring, coming: Person, going: Person) -> Mista
   was = ring.friends.first_where(friend => friend.person == going) else return :not_in_ring
   if was.chewing > coming.chew_time { return :too_much_to_chew(coming, going, was.chewing) }
   changed = with_stand_in(ring, coming, going)
+
+  // Each 7 is `max_par`, spelled out on purpose.
   if is_forced(:you, changed, 7) { return none }
   if is_forced(:uncle, changed, 7) { :lets_uncle_win(coming, going) } else { :no_sure_win }
 }

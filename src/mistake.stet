@@ -1,4 +1,5 @@
 // The reasons for refusing a line, and what the player is told for each.
+import ./par { max_par }
 import ./ring { Person }
 
 pub type Mistake =
@@ -34,7 +35,7 @@ pub fn Mistake.message(self) -> Text {
     :make_whom => "Name five different friends, as in: make c:2:1 m:4 f:1:3 r:1 d:2"
     :out_of_range => "Appetites go from 1 to 9, and chewing from 0 to the friend's chews number."
     :uncle_wins => "Uncle can fill them all up first. Try bigger appetites."
-    :no_sure_win => "There's no sure win in 7 moves. Try slower chewers."
+    :no_sure_win => "There's no sure win in {max_par} moves. Try slower chewers."
     :deal_which => "Say the moves, 3 to 7, and the deal, 1 to 100, as in: deal 5 12"
     :invite_whom => "Say who comes and who goes, as in: invite gita for raju"
     :already_in_ring => "Invite someone who isn't in the ring yet."

@@ -4,7 +4,8 @@ import ./foresight { Foresight, is_forced, is_forced_after_serving }
 import ./ring { Ring }
 import ./turn { Serving, all_servings }
 
-// A ring that takes more moves than this is refused.
+// A ring that takes more moves than this is refused. The claims about that spell out the 7 on
+// purpose, so that changing this constant breaks them. It's a separate limit from Uncle's `sight`.
 pub const max_par = 7
 
 // It can be won in `moves`, whatever Uncle does, and in no fewer.
@@ -13,6 +14,7 @@ pub spec fn is_par(ring: Ring, moves: Int) -> Bool {
 }
 
 pub fn find_par(edit foresight: Foresight, ring: Ring) -> Int? {
+  // Each 7 is `max_par`.
   claim match result {
     some(par) => 1 <= par <= 7 and is_par(ring, par) and is_forced(:you, ring, 7)
     none => every moves in 0..=7 { not is_forced(:you, ring, moves) }

@@ -31,6 +31,7 @@ pub fn Origin.next(self) -> Origin? {
 
 // Only a Puzzle can be played, and only `judge` makes one.
 pub type Puzzle { pub readonly origin: Origin, pub readonly par: Int }
+  // 7 is `max_par`, spelled out on purpose, as it is all through this file.
   claim 1 <= @par <= 7 and is_par(@origin.ring(), @par)
 
 // A puzzle, with what was worked out in solving it. Each ring gets a new Foresight, so that memory
@@ -39,7 +40,7 @@ pub data Solved { puzzle: Puzzle, foresight: Foresight }
 
 // The game's own rings are never refused.
 pub spec fn is_playable(origin: Origin) -> Bool {
-  origin is not :own(_) or is_forced(:you, origin.ring(), 7)
+  origin is not :own(_) or is_forced(:you, origin.ring(), 7)  // 7 is `max_par`
 }
 
 // Whether a ring can be played. It's for the command that asked to put a refusal in words.
@@ -48,7 +49,7 @@ pub type Verdict = playable(Solved) | uncle_wins | no_sure_win
 pub fn judge(origin: Origin) -> Verdict {
   claim if is_playable(origin) {
     result is :playable(solved) and solved.puzzle.origin == origin
-  } else if is_forced(:uncle, origin.ring(), 7) {
+  } else if is_forced(:uncle, origin.ring(), 7) {  // 7 is `max_par`
     result is :uncle_wins
   } else {
     result is :no_sure_win
@@ -68,7 +69,7 @@ pub fn judge(origin: Origin) -> Verdict {
 pub fn solve(origin: Origin) -> Solved {
   claim if is_playable(origin) {
     succeeds and result.puzzle.origin == origin
-  } else if is_forced(:uncle, origin.ring(), 7) {
+  } else if is_forced(:uncle, origin.ring(), 7) {  // 7 is `max_par`
     fails :uncle_wins
   } else {
     fails :no_sure_win

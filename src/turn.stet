@@ -188,5 +188,7 @@ pub const all_moves: List<Move> = [
 pub proof fn no_choice_is_left_out(serving: Serving, move: Move) {
   claim all_servings.has(serving)
   claim all_moves.has(move)
-  claim all_moves.size == 7  // Uncle counts moves, so none may be listed twice.
+
+  // Two nudges and five swaps. Uncle counts moves, so none may be listed twice.
+  claim all_moves.size == 2 + 5
 }

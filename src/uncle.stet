@@ -3,7 +3,8 @@ import ./foresight { Foresight, is_forced, is_forced_after_move, is_forced_after
 import ./ring { Ring }
 import ./turn { Move, Serving, Side, all_moves, all_servings, play }
 
-// How many turns he looks ahead, counting the one that he's serving for.
+// How many turns he looks ahead, counting the one that he's serving for. The claims in this file
+// spell out the 7 on purpose, so that changing this constant breaks them.
 pub const sight = 7
 
 // `favorite` is the side that he can see winning, if both play well.
@@ -20,7 +21,7 @@ spec fn is_as_good(ring: Ring, chosen: Serving, other: Serving, later: Int) -> B
 
 // Whether the move wins as soon as any could, within his sight.
 spec fn is_quick_win(ring: Ring, serving: Serving, move: Move) -> Bool {
-  any later in 0..7 {
+  any later in 0..7 {  // 7 is `sight`
     is_forced_after_move(:you, ring, serving, move, later)
       and (later == 0 or not is_forced_after_serving(:you, ring, serving, later - 1))
   }
@@ -54,6 +55,7 @@ spec fn rank(ring: Ring, serving: Serving) -> (Int, Int, Int, Int) {
 pub spec fn is_his_choice(ring: Ring, chosen: Serving) -> Bool {
   opaque
 
+  // Each 7 is `sight`.
   every other: Serving {
     is_no_worse = every later in 0..7 { is_as_good(ring, chosen, other, later) }
     is_no_better = every later in 0..7 { is_as_good(ring, other, chosen, later) }
@@ -103,6 +105,7 @@ pub proof fn takes_a_win_in_sight(ring: Ring, serving: Serving, later: Int) {
 
 // He wins as soon as he can, and otherwise holds you off for as long as he can.
 pub fn plan(edit foresight: Foresight, ring: Ring) -> Plan {
+  // Each 7 is `sight`.
   claim every later in 0..7 {
     every other: Serving { is_as_good(ring, result.serving, other, later) }
   }
