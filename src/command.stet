@@ -43,7 +43,7 @@ fn find_deal(moves: Str, number: Str) -> Deal? {
 }
 
 // Returns none unless the words are a make or a deal.
-fn find_new_ring(words: [Str]) -> Origin? {
+fn find_make_or_deal(words: [Str]) -> Origin? {
   match words {
     ["make", ..] => :own(recipe.read(words[1..]))
     ["deal", moves] => :dealt(find_deal(moves, "1") else fail Mistake.deal_which)
@@ -54,9 +54,9 @@ fn find_new_ring(words: [Str]) -> Origin? {
 }
 
 // Reads just the commands that the program's arguments can be.
-pub fn parse_new_ring(line: Str) -> Origin? {
+pub fn parse_make_or_deal(line: Str) -> Origin? {
   lowered = line.lower_ascii()
-  find_new_ring(lowered.words().list())
+  find_make_or_deal(lowered.words().list())
 }
 
 pub fn parse(line: Str, ring: Ring) -> Command {
@@ -86,7 +86,7 @@ pub fn parse(line: Str, ring: Ring) -> Command {
     [] | ["board" | "b"] => :board
     ["help" | "rules" | "?"] => :help
     ["quit" | "q" | "exit"] => :quit
-    else => :choose_ring(find_new_ring(words) else fail Mistake.unknown_command)
+    else => :choose_ring(find_make_or_deal(words) else fail Mistake.unknown_command)
   }
 }
 

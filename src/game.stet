@@ -1,6 +1,6 @@
 // A game in progress: whose go it is, and where every puri has got to.
 import ./ring { Person, Place, Ring, Trip, has_five_people }
-import ./turn { Move, Serving, Side, Turn, first_ring, play, second_ring }
+import ./turn { Move, Serving, Side, Turn, ring_for_first_puri, play, ring_for_second_puri }
 
 spec fn one_if(condition: Bool) -> Int {
   if condition { 1 } else { 0 }
@@ -109,9 +109,9 @@ pub fn Game.make_move(edit self, move: Move) -> Turn {
 
   // Each puri is counted against the friend that it stopped at, or else against Uncle.
   claim every person: Person {
-    has_first = stops_at(person, first_ring(old @ring, move), result.trip)
+    has_first = stops_at(person, ring_for_first_puri(old @ring, move), result.trip)
     has_second = result.next_trip is some(next)
-      and stops_at(person, second_ring(old @ring, move, result.trip), next)
+      and stops_at(person, ring_for_second_puri(old @ring, move, result.trip), next)
     @eaten[Int(person)] == (old @eaten)[Int(person)] + one_if(has_first) + one_if(has_second)
   }
 
@@ -123,21 +123,23 @@ pub fn Game.make_move(edit self, move: Move) -> Turn {
 
   // Only a swap moves anyone, so nobody comes to stand in two places.
   prove every place in 0..5 {
-    turn.ring.friends[place].person == first_ring(@ring, move).friends[place].person
+    turn.ring.friends[place].person == ring_for_first_puri(@ring, move).friends[place].person
   }
 
-  prove if has_five_people(@ring) { has_five_people(first_ring(@ring, move)) }
+  prove if has_five_people(@ring) { has_five_people(ring_for_first_puri(@ring, move)) }
   prove if has_five_people(@ring) { has_five_people(turn.ring) }
 
   if turn.trip.eaten_at() is some(place) { @eaten[Int(turn.ring.friends[place].person)] += 1 }
   if turn.next_trip?.eaten_at() is some(place) { @eaten[Int(turn.ring.friends[place].person)] += 1 }
 
   // Each friend's appetite agreed with their count where they stood once the move was made.
-  prove if has_five_people(@start) { appetites_agree(@start, first_ring(@ring, move), old @eaten) }
+  prove if has_five_people(@start) {
+    appetites_agree(@start, ring_for_first_puri(@ring, move), old @eaten)
+  }
 
   prove if has_five_people(@start) {
     every place in 0..5 {
-      was = first_ring(@ring, move).friends[place]
+      was = ring_for_first_puri(@ring, move).friends[place]
       eaten = @eaten[Int(was.person)] - (old @eaten)[Int(was.person)]
       eaten >= 0 and turn.ring.friends[place].appetite == max(Int(was.appetite) - eaten, 0)
     }

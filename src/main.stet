@@ -36,14 +36,14 @@ fn print_lines(lines: [Text]) {
 }
 
 // A make or a deal is read as if it had been typed, so that it's refused in the same words.
-fn first_ring() -> Origin {
+fn origin_from_arguments() -> Origin {
   line = Env.args().map(argument => "{argument}").join(" ")
-  if command.parse_new_ring(line) is some(origin) { return origin }
+  if command.parse_make_or_deal(line) is some(origin) { return origin }
   :numbered(Level.all[cli.read<Options>("uncle").ring - 1])
 }
 
 fn main() -> u8 {
-  var (visit, opening) = session.start(first_ring()) catch e {
+  var (visit, opening) = session.start(origin_from_arguments()) catch e {
     match e {
       cli.Error(error) => return cli.report(error)
       Mistake(mistake) => {

@@ -8,7 +8,10 @@ import ./recipe { Recipe, is_well_seated }
 import ./ring { Ring }
 import ./turn { Serving, all_servings }
 
-pub type Origin = numbered(Level) | dealt(Deal) | own(Recipe)
+pub type Origin =
+  | numbered(Level)
+  | dealt(Deal)
+  | own(Recipe)  // the player's own, from `make` or `invite`
 
 pub fn Origin.ring(self) -> Ring {
   claim is_well_seated(result)
@@ -38,7 +41,7 @@ pub type Puzzle { pub readonly origin: Origin, pub readonly par: Int }
 // doesn't pile up, even from rings that are refused.
 pub data Solved { puzzle: Puzzle, foresight: Foresight }
 
-// The game's own rings are never refused.
+// Only a ring of the player's own can be refused.
 pub spec fn is_playable(origin: Origin) -> Bool {
   origin is not :own(_) or is_forced(:you, origin.ring(), 7)  // 7 is `max_par`
 }
@@ -61,7 +64,7 @@ pub fn judge(origin: Origin) -> Verdict {
     return :playable(Solved { puzzle: Puzzle { origin, par }, foresight })
   }
 
-  if origin is not :own(_) { panic("the game's own rings can all be won") }
+  if origin is not :own(_) { panic("every numbered or dealt ring can be won") }
   if foresight.wins(:uncle, ring, max_par) { :uncle_wins } else { :no_sure_win }
 }
 

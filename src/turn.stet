@@ -82,7 +82,7 @@ spec fn after_chewing(ring: Ring) -> Ring {
 }
 
 // The ring that the first puri meets. A nudged one goes before anything else has happened.
-pub spec fn first_ring(before: Ring, move: Move) -> Ring {
+pub spec fn ring_for_first_puri(before: Ring, move: Move) -> Ring {
   :swap(place) = move else return before
   var friends = before.friends
   friends[place] = before.friends[(place + 1) % 5]
@@ -91,8 +91,8 @@ pub spec fn first_ring(before: Ring, move: Move) -> Ring {
 }
 
 // The ring that the second puri meets. After a swap, the turn's chewing has already gone by.
-pub spec fn second_ring(before: Ring, move: Move, first_trip: Trip) -> Ring {
-  ring = after_trip(first_ring(before, move), first_trip)
+pub spec fn ring_for_second_puri(before: Ring, move: Move, first_trip: Trip) -> Ring {
+  ring = after_trip(ring_for_first_puri(before, move), first_trip)
   if move is :nudge(_) { after_chewing(ring) } else { ring }
 }
 
@@ -101,21 +101,21 @@ pub fn play(before: Ring, serving: Serving, move: Move) -> Turn {
   claim terminates
 
   // Each puri passes exactly those who are chewing as it sets off.
-  claim goes_through(result.trip, first_ring(before, move))
+  claim goes_through(result.trip, ring_for_first_puri(before, move))
   claim if result.next_trip is some(next) {
-    goes_through(next, second_ring(before, move, result.trip))
+    goes_through(next, ring_for_second_puri(before, move, result.trip))
   }
 
   // The turn leaves the ring as its last puri did.
   claim result.ring == match result.next_trip {
-    some(next) => after_trip(second_ring(before, move, result.trip), next)
-    none => after_trip(first_ring(before, move), result.trip)
+    some(next) => after_trip(ring_for_second_puri(before, move, result.trip), next)
+    none => after_trip(ring_for_first_puri(before, move), result.trip)
   }
 
   // The second puri stays put exactly when the first has reached Uncle or left everyone full.
   claim (result.next_trip is none)
     == (result.trip.waves == 5
-      or every friend in after_trip(first_ring(before, move), result.trip).friends {
+      or every friend in after_trip(ring_for_first_puri(before, move), result.trip).friends {
         friend.appetite == 0
       })
 
