@@ -4,7 +4,7 @@ import ./levels { Level }
 import ./mistake { Mistake }
 import ./puzzle { Origin }
 import ./recipe
-import ./ring { Person, Place, Ring, clockwise, place_count }
+import ./ring { Person, Place, Ring, clockwise, find_person, place_count }
 import ./turn { Move, Serving }
 
 // What the player asked for. Whether a move is allowed is settled later.
@@ -30,7 +30,8 @@ fn find_place(word: Str, ring: Ring) -> Place? {
     return if 1 <= number <= place_count { number - 1 } else { none }
   }
 
-  try Place.of(try ring.friends.find_where(friend => friend.person.name.starts_with(word)))
+  person = try find_person(word)
+  try Place.of(try ring.friends.find_where(friend => friend.person == person))
 }
 
 fn find_level(word: Str) -> Level? {
@@ -78,8 +79,8 @@ pub fn parse(line: Str, ring: Ring) -> Command {
     ["ring" | "rings"] => :list_rings
     ["ring", number] => :choose_ring(:numbered(find_level(number) else fail Mistake.no_such_ring))
     ["invite", coming, "for", going] => :invite(
-      recipe.find_person(coming) else fail Mistake.invite_whom,
-      recipe.find_person(going) else fail Mistake.invite_whom,
+      find_person(coming) else fail Mistake.invite_whom,
+      find_person(going) else fail Mistake.invite_whom,
     )
     ["invite", ..] => fail Mistake.invite_whom
     ["recipe"] => :recipe

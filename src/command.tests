@@ -1,5 +1,4 @@
 import ./helpers { ring_of }
-import ./ring { Person }
 
 fn parsed(line: Str) -> Command { parse(line, ring_of([0; 5])) }
 
@@ -74,10 +73,6 @@ test "any other invite is refused" {
 test "only a friend's name will do in an invite, and not a place's number" {
   word = each("4", "uncle", "gitaa", "ita", "g:1", "for")
   expect parsed(each("invite {word} for dadi", "invite dadi for {word}")) fails :invite_whom
-}
-
-test "no two people share a first letter, so that is enough to name one" {
-  expect Set.of(Person.all.map(person => person.name[0])).size == Person.all.size
 }
 
 test "typing a move as it's spelled makes that move" (move: Move, serving: Serving) {

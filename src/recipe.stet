@@ -1,6 +1,6 @@
 // A ring written as one line, so that players can share it.
 import ./mistake { Mistake }
-import ./ring { Friend, Person, Ring, has_five_people, place_count }
+import ./ring { Friend, Person, Ring, find_person, has_five_people, place_count }
 
 const max_appetite = 9
 
@@ -33,12 +33,6 @@ fn read_number(text: Str) -> u8? {
   }
 
   u8.of(number)
-}
-
-// The name is in lower case, and may be cut short.
-pub fn find_person(name: Str) -> Person? {
-  if name.is_empty() { return none }
-  Person.all.first_where(person => person.name.starts_with(name))
 }
 
 fn read_entry(word: Str) -> Entry {

@@ -16,6 +16,12 @@ pub table Person | title: Str | chew_time: u8 {
   dadi           | "Dadi"     | 5
 }
 
+// The name is in lower case, and may be cut short.
+pub fn find_person(name: Str) -> Person? {
+  if name.is_empty() { return none }
+  Person.all.first_where(person => person.name.starts_with(name))
+}
+
 pub data Friend {
   person: Person,
   appetite: u8,     // how many more puris will fill them up

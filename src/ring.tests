@@ -1,5 +1,9 @@
 import ./helpers { ring_of }
 
+test "no two people share a first letter, so that is enough to name one" {
+  expect Set.of(Person.all.map(person => person.name[0])).size == Person.all.size
+}
+
 test "an empty mouth eats the puri in its own bowl" {
   var ring = ring_of([0, 0, 0, 0, 0])
   expect ring.send(2) == Trip { bowl: 2, waves: 0 }
