@@ -70,15 +70,12 @@ spec fn stops_at(person: Person, ring: Ring, trip: Trip) -> Bool {
 pub fn Game.new(ring: Ring) -> Game {
   claim result.ring == ring and result.start == ring
   claim result.stage == :uncles_go and result.moves == 0
+  claim every person: Person { result.eaten_by(person) == 0 }
 
   Game { start: ring, ring, stage: :uncles_go, moves: 0, served: 0, eaten: [0; Person.all.size] }
 }
 
-pub fn Game.eaten_by(self, person: Person) -> Int {
-  claim result == @eaten[Int(person)]
-
-  @eaten[Int(person)]
-}
+pub fn Game.eaten_by(self, person: Person) -> Int { @eaten[Int(person)] }
 
 pub fn Game.serve(edit self, serving: Serving) {
   require @stage is :uncles_go
@@ -112,7 +109,7 @@ pub fn Game.make_move(edit self, move: Move) -> Turn {
     has_first = stops_at(person, ring_for_first_puri(old @ring, move), result.trip)
     has_second = result.next_trip is some(next)
       and stops_at(person, ring_for_second_puri(old @ring, move, result.trip), next)
-    @eaten[Int(person)] == (old @eaten)[Int(person)] + one_if(has_first) + one_if(has_second)
+    @eaten_by(person) == (old self).eaten_by(person) + one_if(has_first) + one_if(has_second)
   }
 
   claim @stage.puris_for_uncle()
