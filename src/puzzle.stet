@@ -1,12 +1,11 @@
 // The rings that you can start on: where each comes from, and how soon it can be won.
 import ./deals { Deal }
-import ./foresight { Foresight, is_forced, is_forced_after_serving }
+import ./foresight { Foresight, is_forced }
 import ./levels { Level }
 import ./mistake { Mistake }
 import ./par { find_par, is_par, max_par }
 import ./recipe { Recipe, is_well_seated }
 import ./ring { Ring }
-import ./turn { Serving, all_servings }
 
 pub type Origin =
   | numbered(Level)
@@ -46,7 +45,7 @@ pub spec fn is_playable(origin: Origin) -> Bool {
   origin is not :own(_) or is_forced(:you, origin.ring(), 7)  // 7 is `max_par`
 }
 
-// Whether a ring can be played. It's for the command that asked to put a refusal in words.
+// Whether a ring can be played. If it can't, the command that asked chooses the words.
 pub type Verdict = playable(Solved) | uncle_wins | no_sure_win
 
 pub fn judge(origin: Origin) -> Verdict {
@@ -68,7 +67,7 @@ pub fn judge(origin: Origin) -> Verdict {
   if foresight.wins(:uncle, ring, max_par) { :uncle_wins } else { :no_sure_win }
 }
 
-// Solves a ring that was chosen whole, and refuses it in the words that suit `make`.
+// Like `judge`, but fails with `make`'s refusals. An invite has its own, in invite.stet.
 pub fn solve(origin: Origin) -> Solved {
   claim if is_playable(origin) {
     succeeds and result.puzzle.origin == origin

@@ -2,9 +2,8 @@
 part session/promises
 
 import ./advice
-import ./board
 import ./command { Command }
-import ./foresight { Foresight, is_forced }
+import ./foresight { Foresight }
 import ./fuss
 import ./game { Game }
 import ./invite { invite, reason_to_refuse, with_stand_in }
@@ -13,7 +12,7 @@ import ./mistake { Mistake }
 import ./puzzle { Origin, Puzzle, Solved, is_playable, solve }
 import ./recipe
 import ./story
-import ./turn { Move, Serving, Side, all_moves }
+import ./turn { Move, Serving, Side }
 import ./uncle
 import ./wording
 
