@@ -72,6 +72,18 @@ test "--help mentions the commands for new rings" with scenarios {
   })
 }
 
+const readme: Str = embed "../README.md"
+
+test "the README's example runs as shown, and is won as it says" with scenarios {
+  example = readme.split_text("```\n").get(1) else panic("no example")
+  typed = example.lines().filter_map(line => line.strip_prefix("> ")).join("\n")
+  printed = example.lines().filter(line => not line.starts_with("> ")).join("\n")
+  with_game(() => {
+    expect run_command("", input: typed) == CommandResult { stdout: "{title}\n{printed}\n" }
+    expect run_command("", input: "{typed}\nswap 1 2\nnudge 1").stdout.contains("YOU WIN")
+  })
+}
+
 // Whole visits, from the owner's examples. Each file has all that's printed after the title.
 const visits = embed "golden/visits/"
 
