@@ -120,6 +120,11 @@ pub fn plan(edit foresight: Foresight, ring: Ring) -> Plan {
 
     winning = foresight.servings_that_win(ring, safe, u8(later))
     if not winning.is_empty() {
+      // After a serving that wins for him, you have no win at all, quick or slow.
+      prove every chosen in winning {
+        every sooner in 0..sight { not is_forced_after_serving(:you, ring, chosen, sooner) }
+      }
+
       serving = trickiest(edit foresight, ring, winning, u8(later))
       return Plan { serving, favorite: :uncle }
     }
